@@ -1,0 +1,20 @@
+# Notes
+
+## Open questions
+- **What does forward sampling do with evidence?** SPEC.md says that every case agrees with the
+  evidence, so for now it throws away each draw that doesn't.
+- **Do the zeros in a forced variable's table trigger the warning?** For now they don't, since that
+  table is never used. A zero in any other table does, even in a row that can't be reached.
+- **Can a variable be forced into a state that its table rules out?** For now it can. "Positive
+  probability" is read as positive once the forced variables are cut from their parents.
+
+## Rules that must always hold
+1. Every case that I get has the values that I observed and the values that I forced.
+2. I never get a case that my tables rule out.
+3. Forcing a variable tells me nothing about its causes, while observing it does.
+4. With enough cases, all three methods come close to the chances that my tables imply, unless I
+   was warned of a trap.
+5. If a table in use has a zero, I can't get Gibbs cases without also getting the warning.
+6. The effective number of samples is never more than the number of cases, and it falls when a few
+   cases carry most of the weight or a chain barely moves.
+7. The same tables, evidence and random numbers give me the same cases.

@@ -1,0 +1,3 @@
+# causes
+
+A Stet package that draws cases from a network of conditional probability tables.
