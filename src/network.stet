@@ -1,0 +1,74 @@
+// A checked set of variables, kept in an order in which every parent comes before its children.
+//
+// Inside the package, a variable is known by its position in that order, and a state by its
+// position in the variable's list. A whole case is then a list called `states`, with a state for
+// each variable.
+
+import graph
+import ./variable { InvalidVariable, Tolerance, Variable }
+
+pub data Parent { position: Size, state_count: Size }
+pub data Node { variable: Variable, parents: List<Parent> }
+
+pub type Network { internal readonly nodes: List<Node>, positions: Map<Text, Size> }
+
+// Builds a network from variables in any order. Each row has to add up to 1, give or take
+// `tolerance`, and is then used as if it had been scaled to add up exactly.
+pub fn Network.new(variables: [Variable], tolerance: Tolerance = 1e-6) -> Network
+    fails InvalidVariable {
+  var network = Network { nodes: [], positions: Map() }
+  for index in parents_first(variables) {
+    variable = variables[index]
+    if variable.flaw(tolerance) is some(flaw) { fail InvalidVariable { name: variable.name, flaw } }
+    network.add(variable)
+  }
+
+  network
+}
+
+// Returns the indexes of the variables, with each one after those of its parents.
+fn parents_first(variables: [Variable]) -> List<u32> fails InvalidVariable {
+  var indexes = Map<Text, Int>()
+  for index, variable in variables {
+    if indexes.has(variable.name) {
+      fail InvalidVariable { name: variable.name, flaw: :repeated_name }
+    }
+
+    indexes[variable.name] = index
+  }
+
+  parent_indexes = variables.map(variable => variable.parents.map(parent => {
+    indexes.get(parent)
+      else fail InvalidVariable { name: variable.name, flaw: :unknown_parent(parent) }
+  }))
+
+  graph.Graph.of_lists(parent_indexes).reverse_toposort() catch cycle {
+    fail InvalidVariable { name: variables[cycle.nodes[0]].name, flaw: :own_ancestor }
+  }
+}
+
+fn Network.add(edit self, variable: Variable) fails InvalidVariable {
+  name = variable.name
+  var parents = List<Parent>(), row_count = 1
+  for parent in variable.parents {
+    position = @positions.get(parent) else panic("a parent is added before its children")
+    state_count = @nodes[position].variable.states.size
+    parents.push(Parent { position, state_count })
+    row_count = row_count.checked_mul(state_count)
+      else fail InvalidVariable { name, flaw: :too_many_parents }
+  }
+
+  if variable.table.size != row_count {
+    fail InvalidVariable { name, flaw: :wrong_row_count(row_count, variable.table.size) }
+  }
+
+  @positions[name] = @nodes.size
+  @nodes.push(Node { variable, parents })
+}
+
+// Returns the number of the table's row that the parents' states select.
+pub fn Node.row(self, states: [Size]) -> Size {
+  var row = 0
+  for parent in @parents { row = row * parent.state_count + states[parent.position] }
+  row
+}
