@@ -12,6 +12,20 @@ pub data Node { variable: Variable, parents: List<Parent> }
 
 pub type Network { internal readonly nodes: List<Node>, positions: Map<Text, Size> }
 
+// One state of one variable, by their positions.
+pub data Value { position: Size, state: Size }
+
+pub type UnknownName = variable(Text) | state(variable: Text, state: Text)
+
+pub UnknownName is Shown {
+  fn text(self) -> Text {
+    match self {
+      :variable(name) => "there's no variable \"{name}\""
+      :state(variable, state) => "the variable \"{variable}\" has no state \"{state}\""
+    }
+  }
+}
+
 // Builds a network from variables in any order. Each row has to add up to 1, give or take
 // `tolerance`, and is then used as if it had been scaled to add up exactly.
 pub fn Network.new(variables: [Variable], tolerance: Tolerance = 1e-6) -> Network
@@ -64,6 +78,16 @@ fn Network.add(edit self, variable: Variable) fails InvalidVariable {
 
   @positions[name] = @nodes.size
   @nodes.push(Node { variable, parents })
+}
+
+internal fn Network.position_of(self, variable: Str) -> Size fails UnknownName {
+  @positions.get(variable) else fail :variable(variable)
+}
+
+internal fn Network.locate(self, variable: Str, state: Str) -> Value fails UnknownName {
+  position = @position_of(variable)
+  found = @nodes[position].variable.states.find_where(name => name == state)
+  Value { position, state: found else fail :state(variable, state) }
 }
 
 // Returns the number of the table's row that the parents' states select.
