@@ -1,17 +1,36 @@
 // Draws cases from a network of conditional probability tables.
+//
+// Describe each Variable, build a Network of them, and make a Scenario that says what was observed
+// or forced. Then draw a Sample. Each way of drawing calls `random` for numbers that are at least 0
+// and less than 1, and stops with the same failure if that fails.
 
 pub module
 
+import ./src/choice
 import ./src/network
+import ./src/sample
 import ./src/scenario
 import ./src/variable
+import ./src/whole_cases
 
 pub type Variable = variable.Variable
 pub type Network = network.Network
 pub type Scenario = scenario.Scenario
+pub type Sample = sample.Sample
+pub type Case = sample.Case
+pub type Count = sample.Count
 pub type Tolerance = variable.Tolerance
 
 pub type InvalidVariable = variable.InvalidVariable
 pub type Flaw = variable.Flaw
 pub type UnknownName = network.UnknownName
 pub type Conflict = scenario.Conflict
+pub type BadRandomNumber = choice.BadRandomNumber
+pub type NoCaseFound = sample.NoCaseFound
+
+// Draws `attempts` cases from the tables, and keeps those that agree with the evidence. They're
+// independent and count equally, but rare evidence leaves few of them.
+pub fn forward<E>(scenario: Scenario, attempts: Count, random: fn() -> F64 fails E) -> Sample
+    fails E | BadRandomNumber | NoCaseFound {
+  whole_cases.forward(scenario, attempts, random)
+}

@@ -96,3 +96,10 @@ pub fn Node.row(self, states: [Size]) -> Size {
   for parent in @parents { row = row * parent.state_count + states[parent.position] }
   row
 }
+
+// Returns the chance of each of the variable's states, given the states of its parents.
+pub fn Node.chances(self, states: [Size]) -> [F64] {
+  from self
+
+  @variable.table[@row(states)]
+}

@@ -1,4 +1,4 @@
-// Networks that several tests use.
+// Networks and random numbers that several tests use.
 
 import ../causes { Network, Variable }
 
@@ -16,4 +16,14 @@ pub fn lawn() -> Network {
     yes_no("rain", ["cloudy"], [0.2, 0.8]),
     yes_no("wet", ["sprinkler", "rain"], [0.0, 0.9, 0.9, 0.99]),
   ])
+}
+
+pub data OutOfNumbers {}
+
+// Random numbers that a test has chosen.
+pub data Numbers { left: List<F64> }
+
+pub fn Numbers.next(edit self) -> F64 {
+  if @left.is_empty() { fail OutOfNumbers {} }
+  @left.remove(0)
 }

@@ -1,0 +1,29 @@
+// Turns one of the user's random numbers into a state.
+
+// The source of random numbers gave one that isn't at least 0 and less than 1.
+pub data BadRandomNumber { value: F64 }
+
+pub BadRandomNumber is Shown {
+  fn text(self) -> Text {
+    "the random number {@value} isn't at least 0 and less than 1"
+  }
+}
+
+// Divides the range from 0 to 1 among the states, in order and in proportion to their weights, and
+// returns the state whose part holds `number`. At least one weight has to be positive.
+pub fn choose(weights: [F64], number: F64) -> Size fails BadRandomNumber {
+  claim fails == not (0.0 <= number < 1.0)
+  claim if succeeds { result < weights.size and weights[result] > 0.0 }
+
+  if not 0.0 <= number < 1.0 { fail BadRandomNumber { value: number } }
+
+  target = number * weights.sum()
+  var reached = 0.0
+  for state, weight in weights {
+    reached += weight
+    if target < reached and weight > 0.0 { return state }
+  }
+
+  // The loop adds in the same order as `sum`, so it ends on the total, which is above the target.
+  panic("some state has a positive weight")
+}
