@@ -34,3 +34,10 @@ pub fn forward<E>(scenario: Scenario, attempts: Count, random: fn() -> F64 fails
     fails E | BadRandomNumber | NoCaseFound {
   whole_cases.forward(scenario, attempts, random)
 }
+
+// Draws `attempts` cases with the observed values filled in, and weights each by how likely it
+// makes them. A case that makes them impossible is left out.
+pub fn weighted<E>(scenario: Scenario, attempts: Count, random: fn() -> F64 fails E) -> Sample
+    fails E | BadRandomNumber | NoCaseFound {
+  whole_cases.weighted(scenario, attempts, random)
+}

@@ -8,7 +8,10 @@ import graph
 import ./variable { InvalidVariable, Tolerance, Variable }
 
 pub data Parent { position: Size, state_count: Size }
-pub data Node { variable: Variable, parents: List<Parent> }
+
+// `log_table` has the logarithms of the table's chances, one row after another. Products of chances
+// are worked out as sums of these, since a few hundred small factors would round to zero.
+pub data Node { variable: Variable, parents: List<Parent>, log_table: List<F64> }
 
 pub type Network { internal readonly nodes: List<Node>, positions: Map<Text, Size> }
 
@@ -77,7 +80,12 @@ fn Network.add(edit self, variable: Variable) fails InvalidVariable {
   }
 
   @positions[name] = @nodes.size
-  @nodes.push(Node { variable, parents })
+  @nodes.push(Node { variable, parents, log_table: variable.table.flat_map(log_shares) })
+}
+
+fn log_shares(chances: List<F64>) -> List<F64> {
+  log_total = chances.sum().ln()
+  chances.map(chance => chance.ln() - log_total)
 }
 
 internal fn Network.position_of(self, variable: Str) -> Size fails UnknownName {
@@ -102,4 +110,12 @@ pub fn Node.chances(self, states: [Size]) -> [F64] {
   from self
 
   @variable.table[@row(states)]
+}
+
+// Returns the logarithm of a state's chance, given the states of the parents, or none if it has no
+// chance.
+pub fn Node.log_chance(self, states: [Size], state: Size) -> F64? {
+  row = @row(states)
+  chances = @variable.table[row]
+  if chances[state] > 0.0 { @log_table[row * chances.size + state] } else { none }
 }

@@ -3,10 +3,14 @@
 import ./network { Network, UnknownName }
 import ./scenario { Scenario }
 
-// A state for every variable.
-pub type Case { network: Frozen<Network>, states: List<Size> }
+// A state for every variable. `weight` says how much it counts beside the sample's heaviest case,
+// whose weight is 1.
+pub type Case { network: Frozen<Network>, states: List<Size>, pub readonly weight: F64 }
 
-pub type Sample { scenario: Scenario, pub readonly cases: List<Case> = [] }
+// A case as a sampler draws it. `log_weight` is the logarithm of its weight, on any common scale.
+pub data Draw { states: List<Size>, log_weight: F64 = 0.0 }
+
+pub type Sample { scenario: Scenario, pub readonly cases: List<Case> }
 
 // No attempt agreed with the evidence, which is either impossible or too rare for that many.
 pub data NoCaseFound { attempts: Int }
@@ -38,8 +42,13 @@ pub Case is Shown {
   }
 }
 
-internal fn Sample.new(scenario: Scenario) -> Sample { Sample { scenario } }
+internal fn Sample.new(scenario: Scenario, take draws: List<Draw>) -> Sample {
+  heaviest = draws.map(draw => draw.log_weight).max() else panic("a sample has at least one case")
+  var cases = List<Case>()
+  for draw in take draws {
+    weight = (draw.log_weight - heaviest).exp()
+    cases.push(Case { network: scenario.network, states: draw.states, weight })
+  }
 
-internal fn Sample.add(edit self, states: [Size]) {
-  @cases.push(Case { network: @scenario.network, states })
+  Sample { scenario, cases }
 }

@@ -1,17 +1,17 @@
 // Draws whole cases, each variable after its parents.
 
 import ./choice { choose }
-import ./sample { Count, NoCaseFound, Sample }
+import ./sample { Count, Draw, NoCaseFound, Sample }
 import ./scenario { Scenario }
 
 pub fn forward<E>(scenario: Scenario, attempts: Count, random: fn() -> F64 fails E) -> Sample {
-  var sample = Sample(scenario), states = List<Size>()
+  var draws = List<Draw>(), states = List<Size>()
   for _ in 0..attempts {
-    if draw_unweighted(scenario, edit states, random) { sample.add(states) }
+    if draw_unweighted(scenario, edit states, random) { draws.push(Draw { states }) }
   }
 
-  if sample.cases.is_empty() { fail NoCaseFound { attempts } }
-  sample
+  if draws.is_empty() { fail NoCaseFound { attempts } }
+  Sample(scenario, draws)
 }
 
 // Draws a case into `states`. Returns false as soon as it differs from what was observed.
@@ -29,4 +29,38 @@ fn draw_unweighted<E>(
   }
 
   true
+}
+
+pub fn weighted<E>(scenario: Scenario, attempts: Count, random: fn() -> F64 fails E) -> Sample {
+  var draws = List<Draw>(), states = List<Size>()
+  for _ in 0..attempts {
+    log_weight = draw_weighted(scenario, edit states, random) else continue
+    draws.push(Draw { states, log_weight })
+  }
+
+  if draws.is_empty() { fail NoCaseFound { attempts } }
+  Sample(scenario, draws)
+}
+
+// Draws the free variables into `states`, and sets the others. Returns the logarithm of the
+// observed values' chance given their parents, or none as soon as one of them has no chance.
+pub fn draw_weighted<E>(
+  scenario: Scenario,
+  edit states: List<Size>,
+  random: fn() -> F64 fails E,
+) -> F64? {
+  states.clear()
+  var log_weight = 0.0
+  for position, node in scenario.network.nodes {
+    match scenario.roles[position] {
+      :free => states.push(choose(node.chances(states), random()))
+      :forced(state) => states.push(state)
+      :observed(state) => {
+        log_weight += try node.log_chance(states, state)
+        states.push(state)
+      }
+    }
+  }
+
+  log_weight
 }

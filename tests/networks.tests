@@ -1,6 +1,6 @@
 // Networks and random numbers that several tests use.
 
-import ../causes { Network, Variable }
+import ../causes { Network, Scenario, Variable }
 
 // Returns a variable that's "no" or "yes", from the chance of "yes" in each row.
 pub fn yes_no(name: Str, parents: List<Text>, chances: [F64]) -> Variable {
@@ -16,6 +16,19 @@ pub fn lawn() -> Network {
     yes_no("rain", ["cloudy"], [0.2, 0.8]),
     yes_no("wet", ["sprinkler", "rain"], [0.0, 0.9, 0.9, 0.99]),
   ])
+}
+
+// A fault has 2,001 sensors, of which 1,001 say "yes". The chance of that is far too small for a
+// float, but all except one cancel out, and leave the fault with a chance of 0.8.
+pub fn many_sensors() -> Scenario {
+  names = List.filled_by(2_001, n => "sensor {n}")
+  sensors = names.map(name => yes_no(name, ["fault"], [0.2, 0.8]))
+  var observed = List<(Str, Str)>()
+  for n, name in names {
+    observed.push((name, if n % 2 == 0 { "yes" } else { "no" }))
+  }
+
+  Scenario(Network(sensors + [yes_no("fault", [], [0.5])]), observed)
 }
 
 pub data OutOfNumbers {}

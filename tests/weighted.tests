@@ -1,0 +1,39 @@
+import causes { Network, NoCaseFound, Scenario, Variable, weighted }
+import ./networks { Numbers, lawn, many_sensors, yes_no }
+
+test "a case is weighted by how likely it makes the evidence" {
+  var numbers = Numbers { left: [0.4, 0.5, 0.5, 0.6, 0.5, 0.5] }
+  cases =
+    weighted(Scenario(lawn(), observed: [("sprinkler", "yes")]), 2, () => numbers.next()).cases
+  expect "{cases[0]}" == "cloudy=no, sprinkler=yes, rain=no, wet=yes"
+  expect "{cases[1]}" == "cloudy=yes, sprinkler=yes, rain=yes, wet=yes"
+  expect cases[0].weight == 1.0 and cases[1].weight.is_near(0.1 / 0.5, 1e-12)
+}
+
+test "a forced value adds no weight" {
+  var numbers = Numbers { left: [0.4, 0.5, 0.5, 0.6, 0.5, 0.5] }
+  cases = weighted(Scenario(lawn(), forced: [("sprinkler", "yes")]), 2, () => numbers.next()).cases
+  expect cases.map(case => case.weight) == [1.0, 1.0]
+}
+
+test "a case that rules out the evidence is left out" {
+  scenario = Scenario(lawn(), observed: [("wet", "yes")])
+  var numbers = Numbers { left: [0.0, 0.0, 0.0, 0.0, 0.0, 0.9] }
+  cases = weighted(scenario, 2, () => numbers.next()).cases
+  expect cases.map(case => "{case}") == ["cloudy=no, sprinkler=no, rain=yes, wet=yes"]
+  expect weighted(scenario, 5, () => 0.0) fails NoCaseFound { attempts: 5 }
+}
+
+test "evidence too unlikely for a float still gives the right weights" {
+  var numbers = Numbers { left: [0.1, 0.9] }
+  cases = weighted(many_sensors(), 2, () => numbers.next()).cases
+  expect cases[0].weight.is_near(0.25, 1e-9) and cases[1].weight == 1.0
+}
+
+test "a row that was rounded is scaled before it's used as a weight" {
+  effect = Variable { ..yes_no("effect", ["cause"], []), table: [[0.45, 0.45], [0.5, 0.5]] }
+  network = Network([yes_no("cause", [], [0.5]), effect], tolerance: 0.2)
+  var numbers = Numbers { left: [0.1, 0.9] }
+  cases = weighted(Scenario(network, observed: [("effect", "yes")]), 2, () => numbers.next()).cases
+  expect cases.all(case => case.weight.is_near(1.0, 1e-12))
+}
