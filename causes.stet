@@ -18,6 +18,7 @@ pub type Network = network.Network
 pub type Scenario = scenario.Scenario
 pub type Sample = sample.Sample
 pub type Case = sample.Case
+pub type Estimate = sample.Estimate
 pub type Count = sample.Count
 pub type Tolerance = variable.Tolerance
 

@@ -1,5 +1,6 @@
-// The cases that were drawn.
+// The cases that were drawn, and the chances that they suggest.
 
+import ./effective_size
 import ./network { Network, UnknownName }
 import ./scenario { Scenario }
 
@@ -11,6 +12,10 @@ pub type Case { network: Frozen<Network>, states: List<Size>, pub readonly weigh
 pub data Draw { states: List<Size>, log_weight: F64 = 0.0 }
 
 pub type Sample { scenario: Scenario, pub readonly cases: List<Case> }
+
+// `effective_size` is about how many independent cases of equal weight would give as good an
+// estimate.
+pub data Estimate { chance: F64, effective_size: F64 }
 
 // No attempt agreed with the evidence, which is either impossible or too rare for that many.
 pub data NoCaseFound { attempts: Int }
@@ -51,4 +56,33 @@ internal fn Sample.new(scenario: Scenario, take draws: List<Draw>) -> Sample {
   }
 
   Sample { scenario, cases }
+}
+
+// Estimates the chance that a variable is in a state.
+pub fn Sample.estimate(self, variable: Str, state: Str) -> Estimate fails UnknownName {
+  @estimate_joint([(variable, state)])
+}
+
+// Estimates the chance of each of a variable's states, in the order that they were declared.
+pub fn Sample.estimate_each(self, variable: Str) -> List<(Text, Estimate)> fails UnknownName {
+  network = @scenario.network
+  states = network.nodes[network.position_of(variable)].variable.states
+  states.map(state => (state, @estimate(variable, state)))
+}
+
+// Estimates the chance that several variables are all in the given states.
+pub fn Sample.estimate_joint(self, values: [(Str, Str)]) -> Estimate fails UnknownName {
+  wanted = values.map(((variable, state)) => @scenario.network.locate(variable, state))
+  hits = @cases.map(case => wanted.all(value => case.states[value.position] == value.state))
+  weights = @cases.map(case => case.weight)
+
+  var hit_weight = 0.0
+  for index, is_hit in hits {
+    if is_hit { hit_weight += weights[index] }
+  }
+
+  Estimate {
+    chance: hit_weight / weights.sum(),
+    effective_size: effective_size.of_weights(weights),
+  }
 }

@@ -1,0 +1,40 @@
+import causes { Estimate, Scenario, UnknownName, forward, weighted }
+import random
+import ./networks { Numbers, lawn }
+
+test "an estimate is the share of the weight that agrees with it" {
+  var numbers = Numbers { left: [0.4, 0.5, 0.5, 0.6, 0.5, 0.5] }
+  sample = weighted(Scenario(lawn(), observed: [("sprinkler", "yes")]), 2, () => numbers.next())
+
+  // The clear day has a weight of 1, and the cloudy and rainy one has 0.2.
+  cloudy = sample.estimate("cloudy", "yes")
+  expect cloudy.chance.is_near(0.2 / 1.2, 1e-12)
+  expect cloudy.effective_size.is_near(1.44 / 1.04, 1e-12)
+  expect sample.estimate_joint([("cloudy", "yes"), ("wet", "yes")]) == cloudy
+  expect sample.estimate_joint([("cloudy", "yes"), ("rain", "no")]).chance == 0.0
+  expect sample.estimate_each("cloudy")
+    == [("no", sample.estimate("cloudy", "no")), ("yes", cloudy)]
+}
+
+test "only the cases that forward sampling kept count toward its effective size" {
+  var numbers = Numbers { left: [0.4, 0.4, 0.6, 0.6, 0.6, 0.6] }
+  sample = forward(Scenario(lawn(), observed: [("cloudy", "yes")]), 3, () => numbers.next())
+  expect sample.estimate("cloudy", "yes") == Estimate { chance: 1.0, effective_size: 1.0 }
+}
+
+test "a misspelled name is refused, and isn't given a chance of 0" {
+  sample = forward(Scenario(lawn()), 1, () => 0.5)
+  expect sample.estimate("rain", "Yes") fails UnknownName.state("rain", "Yes")
+  expect sample.estimate_each("snow") fails UnknownName.variable("snow")
+}
+
+test "seeing the sprinkler on suggests a clear sky, and turning it on doesn't" {
+  var rng = random.new(1)
+  seen = weighted(Scenario(lawn(), observed: [("sprinkler", "yes")]), 20_000, () => rng.float())
+  expect seen.estimate("cloudy", "yes").chance.is_near(1.0 / 6.0, 0.015)
+  expect seen.estimate("rain", "yes").chance.is_near(0.3, 0.015)
+
+  forced = weighted(Scenario(lawn(), forced: [("sprinkler", "yes")]), 20_000, () => rng.float())
+  expect forced.estimate("cloudy", "yes").chance.is_near(0.5, 0.015)
+  expect forced.estimate("wet", "yes").chance.is_near(0.945, 0.015)
+}
