@@ -1,0 +1,115 @@
+// Random small problems, and their exact answers. The answers come from listing every case by name,
+// and use none of the package's code.
+
+import random { Rng }
+
+import ../causes { Case, Network, Scenario, Variable }
+
+pub data Problem {
+  variables: List<Variable>,
+  observed: List<(Text, Text)> = [],
+  forced: List<(Text, Text)> = [],
+}
+
+// The name of each variable's state.
+pub type World = Map<Text, Text>
+
+// Returns up to five variables of up to three states. They and their parents are in random orders.
+pub fn random_problem(edit rng: Rng, has_zeros: Bool) -> Problem {
+  var problem = Problem { variables: [] }
+  for n in 0..rng.between(1, 5) {
+    name = "v{n}"
+    states = List.filled_by([1, 2, 2, 2, 3, 3][rng.below(6)], state => "s{state}")
+    parents = rng.sample(problem.variables, rng.below(4))
+    var row_count = 1
+    for parent in parents { row_count *= parent.states.size }
+
+    match rng.below(6) {
+      0 | 1 => problem.observed.push((name, states[rng.below(states.size)]))
+      2 => problem.forced.push((name, states[rng.below(states.size)]))
+      else => {}
+    }
+
+    table = List.filled_by(row_count, _ => random_row(edit rng, states.size, has_zeros))
+    problem.variables.push(Variable {
+      name,
+      states,
+      parents: parents.map(parent => parent.name),
+      table,
+    })
+  }
+
+  rng.shuffle(edit problem.variables)
+  problem
+}
+
+fn random_row(edit rng: Rng, size: Size, has_zeros: Bool) -> List<F64> {
+  var weights =
+    List.filled_by(size, _ => if has_zeros and rng.chance(0.6) { 0.0 } else { 0.2 + rng.float() })
+  weights[rng.below(size)] += 0.5
+  weights.map(weight => weight / weights.sum())
+}
+
+// Returns the chance of a world once the forced variables are cut off, or 0 if it lacks a given
+// value.
+pub fn Problem.chance_of(self, world: World) -> F64 {
+  if not has_all(world, @observed + @forced) { return 0.0 }
+
+  var chance = 1.0
+  for variable in @variables {
+    if @forced.any(((name, _)) => name == variable.name) { continue }
+    parents = variable.parents.flat_map(name => @variables.filter(other => other.name == name))
+    for row, combination in worlds(parents) {
+      if not combination.all((name, state) => world.get(name) == state) { continue }
+      for column, state in variable.states {
+        if world.get(variable.name) == state { chance *= variable.table[row][column] }
+      }
+    }
+  }
+
+  chance
+}
+
+// Returns the worlds that can happen, each with its chance given the evidence.
+pub fn Problem.posterior(self) -> List<(World, F64)> {
+  possible =
+    worlds(@variables).map(world => (world, @chance_of(world))).filter(entry => entry.1 > 0.0)
+  total = possible.sum(entry => entry.1)
+  possible.map(((world, chance)) => (world, chance / total))
+}
+
+pub fn has_all(world: World, values: [(Text, Text)]) -> Bool {
+  values.all(((name, state)) => world.get(name) == state)
+}
+
+// Lists every combination of states, with the last variable changing fastest.
+fn worlds(variables: [Variable]) -> List<World> {
+  var found: List<World> = [Map()]
+  for variable in variables {
+    found = found.flat_map(world => variable.states.map(state => {
+      var longer = copy world
+      longer[variable.name] = state
+      longer
+    }))
+  }
+
+  found
+}
+
+// The rest converts between the model's types and the package's.
+
+pub fn Problem.scenario(self) -> Scenario {
+  Scenario(Network(@variables), borrowed(@observed), borrowed(@forced))
+}
+
+pub fn Problem.world_of(self, case: Case) -> World {
+  var world: World = Map()
+  for variable in @variables { world[variable.name] = case.state(variable.name) }
+  world
+}
+
+pub fn borrowed(values: [(Text, Text)]) -> List<(Str, Str)> {
+  var pairs = List<(Str, Str)>()
+  for (name, state) in values { pairs.push((name, state)) }
+  pairs
+}

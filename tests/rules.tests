@@ -1,0 +1,84 @@
+// Tries the rules in NOTES.md on random problems, by each way of sampling.
+
+import random
+
+import causes { NoCaseFound, Sample, forward, weighted }
+import ./model { Problem, borrowed, has_all, random_problem }
+
+type Method = forward | weighted
+
+fn draw(method: Method, problem: Problem, count: Int, next: fn() -> F64) -> Sample? {
+  scenario = problem.scenario()
+  sample = {
+    match method {
+      :forward => forward(scenario, count, next)
+      :weighted => weighted(scenario, count, next)
+    }
+  } catch NoCaseFound(_) {
+    return none
+  }
+
+  sample
+}
+
+test "every case has the given values, and is possible" (seed: u32, method: Method) {
+  var rng = random.new(seed)
+  problem = random_problem(edit rng, has_zeros: true)
+
+  // The ends of the range are where a state with no chance would slip in.
+  sample = draw(method, problem, 20, () => [0.0, 1.0.nextafter(0.0), rng.float()][rng.below(3)])
+    else return
+  expect sample.cases.all(case => problem.chance_of(problem.world_of(case)) > 0.0)
+}
+
+test "the same numbers give the same cases, whatever a forced variable's table says" (
+  seed: u32,
+  method: Method,
+) {
+  var rng = random.new(seed)
+  problem = random_problem(edit rng, has_zeros: true)
+  var changed = copy problem
+  for edit variable in changed.variables {
+    if problem.forced.any(((name, _)) => name == variable.name) {
+      variable.table = variable.table.reversed().map(row => row.reversed())
+    }
+  }
+
+  results = [problem, changed].map(version => {
+    var numbers = random.new(seed)
+    sample = draw(method, version, 20, () => numbers.float())
+    sample.map(found => found.cases.map(case => "{case} {case.weight}"))
+  })
+
+  expect results[0] == results[1]
+}
+
+test "estimates are as near the exact chances as their effective sizes promise" {
+  var rng = random.new(each(0..40))
+  method = each(Method.all)
+  problem = random_problem(edit rng, has_zeros: rng.chance(0.5))
+  posterior = problem.posterior()
+  sample = draw(method, problem, 3_000, () => rng.float()) else {
+    expect posterior.is_empty()
+    return
+  }
+
+  // A value that's paired with itself gives that value's own chance.
+  values =
+    problem.variables.flat_map(variable => variable.states.map(state => (variable.name, state)))
+  for index, first in values {
+    for second in values[index..] {
+      exact = posterior.sum(((world, chance)) => if has_all(world, [first, second]) {
+        chance
+      } else {
+        0.0
+      })
+
+      estimate = sample.estimate_joint(borrowed([first, second]))
+      expect 1.0 <= estimate.effective_size <= F64(sample.cases.size)
+
+      standard_error = (exact * (1.0 - exact).abs() / estimate.effective_size).sqrt()
+      expect estimate.chance.is_near(exact, 5.0 * standard_error)
+    }
+  }
+}
