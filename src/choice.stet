@@ -24,6 +24,6 @@ pub fn choose(weights: [F64], number: F64) -> Size fails BadRandomNumber {
     if target < reached and weight > 0.0 { return state }
   }
 
-  // The loop adds in the same order as `sum`, so it ends on the total, which is above the target.
-  panic("some state has a positive weight")
+  // If the total is among the very smallest floats, the target can round up to it.
+  weights.find_last_where(weight => weight > 0.0) else panic("some state has a positive weight")
 }

@@ -11,7 +11,12 @@ pub data Parent { position: Size, state_count: Size }
 
 // `log_table` has the logarithms of the table's chances, one row after another. Products of chances
 // are worked out as sums of these, since a few hundred small factors would round to zero.
-pub data Node { variable: Variable, parents: List<Parent>, log_table: List<F64> }
+pub data Node {
+  variable: Variable,
+  parents: List<Parent>,
+  children: List<Size> = [],
+  log_table: List<F64>,
+}
 
 pub type Network { internal readonly nodes: List<Node>, positions: Map<Text, Size> }
 
@@ -79,6 +84,7 @@ fn Network.add(edit self, variable: Variable) fails InvalidVariable {
     fail InvalidVariable { name, flaw: :wrong_row_count(row_count, variable.table.size) }
   }
 
+  for parent in parents { @nodes[parent.position].children.push(@nodes.size) }
   @positions[name] = @nodes.size
   @nodes.push(Node { variable, parents, log_table: variable.table.flat_map(log_shares) })
 }

@@ -1,0 +1,125 @@
+// Finds a possible case for a chain to start from.
+//
+// Drawing from the tables until a case fits would seldom succeed if the evidence needs a few rare
+// causes. So this search keeps the states that each variable could still have, and after every
+// choice strikes out those that the tables' zeros rule out, which is known as arc consistency.
+
+import ./choice { choose }
+import ./network { Node }
+import ./sample { Count, NoCaseFound }
+import ./scenario { Scenario }
+
+// The zeros in the tables rule out every case that has the given values.
+pub data ImpossibleValues {}
+
+pub ImpossibleValues is Shown {
+  fn text(self) -> Text { "the tables rule out every case that has the given values" }
+}
+
+// For each state of each variable, whether it hasn't been struck out.
+type Candidates { is_open: List<List<Bool>> }
+
+pub fn find<E>(scenario: Scenario, attempts: Count, random: fn() -> F64 fails E) -> List<Size> {
+  nodes = scenario.network.nodes
+  var candidates = Candidates(scenario)
+  if not candidates.narrow(scenario, List.filled_by(nodes.size, position => Size(position))) {
+    fail ImpossibleValues {}
+  }
+
+  for _ in 0..attempts {
+    if attempt(scenario, candidates, random) is some(states) { return states }
+  }
+
+  fail NoCaseFound { attempts }
+}
+
+// Draws each variable from its open states. Returns none at a dead end, which can only happen where
+// two variables are linked by more than one path.
+fn attempt<E>(
+  scenario: Scenario,
+  take candidates: Candidates,
+  random: fn() -> F64 fails E,
+) -> List<Size>? {
+  var states = List<Size>()
+  for position, node in scenario.network.nodes {
+    match scenario.roles[position] {
+      :observed(state) | :forced(state) => states.push(state)
+      :free => {
+        chances = node.chances(states)
+        weights = List.filled_by(chances.size, state => {
+          if candidates.is_open[position][state] { chances[state] } else { 0.0 }
+        })
+
+        chosen = choose(weights, random())
+        states.push(chosen)
+        candidates.is_open[position] = List.filled_by(chances.size, state => state == chosen)
+        if not candidates.narrow(scenario, node.children) { return none }
+      }
+    }
+  }
+
+  states
+}
+
+fn Candidates.new(scenario: Scenario) -> Candidates {
+  var is_open = List<List<Bool>>()
+  for position, node in scenario.network.nodes {
+    role = scenario.roles[position]
+    is_open.push(List.filled_by(node.variable.states.size, state => role.admits(state)))
+  }
+
+  Candidates { is_open }
+}
+
+// Strikes out what the tables at these positions rule out, and all that follows from that.
+// Returns false if a variable has no state left.
+fn Candidates.narrow(edit self, scenario: Scenario, positions: [Size]) -> Bool {
+  nodes = scenario.network.nodes
+  var pending = Set.of(positions)
+  while not pending.is_empty() {
+    var changed = Set<Size>()
+    for position in pending {
+      if scenario.roles[position] is :forced(_) { continue }
+      members = nodes[position].parents.map(parent => parent.position) + [position]
+      for index, is_supported in @supported_states(nodes[position], members) {
+        if not is_supported.has(true) { return false }
+        member = members[index]
+        if is_supported != @is_open[member] {
+          @is_open[member] = is_supported
+          changed.add(member)
+        }
+      }
+    }
+
+    pending = copy changed
+    for position in changed { pending.extend(nodes[position].children) }
+  }
+
+  true
+}
+
+// `members` are a node's parents and then the node itself. For each of them, this returns the
+// states that appear in some positive entry of the node's table whose states are all open.
+fn Candidates.supported_states(self, node: Node, members: [Size]) -> List<List<Bool>> {
+  var supported = members.map(member => List.filled(@is_open[member].size, false))
+  var entry = List.filled(members.size, 0)
+  for chances in node.variable.table {
+    for chance in chances {
+      if chance > 0.0 and @are_open(members, entry) {
+        for index, state in entry { supported[index][state] = true }
+      }
+
+      // Move on to the next entry's states, like an odometer.
+      for index in reverse 0..entry.size {
+        entry[index] = (entry[index] + 1) % supported[index].size
+        if entry[index] != 0 { break }
+      }
+    }
+  }
+
+  supported
+}
+
+fn Candidates.are_open(self, members: [Size], states: [Int]) -> Bool {
+  every index, member in members { @is_open[member][states[index]] }
+}
