@@ -6,10 +6,12 @@
 
 pub module
 
+import ./src/chain
 import ./src/choice
 import ./src/network
 import ./src/sample
 import ./src/scenario
+import ./src/start
 import ./src/variable
 import ./src/whole_cases
 
@@ -19,6 +21,8 @@ pub type Scenario = scenario.Scenario
 pub type Sample = sample.Sample
 pub type Case = sample.Case
 pub type Estimate = sample.Estimate
+pub type ChainOptions = chain.ChainOptions
+pub type TrapWarning = chain.TrapWarning
 pub type Count = sample.Count
 pub type Tolerance = variable.Tolerance
 
@@ -27,6 +31,7 @@ pub type Flaw = variable.Flaw
 pub type UnknownName = network.UnknownName
 pub type Conflict = scenario.Conflict
 pub type BadRandomNumber = choice.BadRandomNumber
+pub type ImpossibleValues = start.ImpossibleValues
 pub type NoCaseFound = sample.NoCaseFound
 
 // Draws `attempts` cases from the tables, and keeps those that agree with the evidence. They're
@@ -42,3 +47,19 @@ pub fn weighted<E>(scenario: Scenario, attempts: Count, random: fn() -> F64 fail
     fails E | BadRandomNumber | NoCaseFound {
   whole_cases.weighted(scenario, attempts, random)
 }
+
+// Draws a chain of `count` cases, making each from the last by redrawing one variable at a time
+// given its neighbors. This suits rare evidence, but zeros in the tables can trap it, so it also
+// returns a warning if there are any.
+pub fn gibbs<E>(
+  scenario: Scenario,
+  count: Count,
+  random: fn() -> F64 fails E,
+  options: ChainOptions = ChainOptions {},
+) -> (Sample, TrapWarning?)
+    fails E | BadRandomNumber | NoCaseFound | ImpossibleValues | UnknownName | Conflict {
+  (chain.run(scenario, count, random, options), trap_warning(scenario))
+}
+
+// Returns the warning that `gibbs` would, so that you can choose a method before you draw.
+pub fn trap_warning(scenario: Scenario) -> TrapWarning? { chain.trap_warning(scenario) }

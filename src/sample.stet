@@ -1,7 +1,7 @@
 // The cases that were drawn, and the chances that they suggest.
 
 import ./effective_size
-import ./network { Network, UnknownName }
+import ./network { Network, UnknownName, Value }
 import ./scenario { Scenario }
 
 // A state for every variable. `weight` says how much it counts beside the sample's heaviest case,
@@ -11,7 +11,8 @@ pub type Case { network: Frozen<Network>, states: List<Size>, pub readonly weigh
 // A case as a sampler draws it. `log_weight` is the logarithm of its weight, on any common scale.
 pub data Draw { states: List<Size>, log_weight: F64 = 0.0 }
 
-pub type Sample { scenario: Scenario, pub readonly cases: List<Case> }
+// In a chain, each case was made from the one before it. Otherwise the cases are independent.
+pub type Sample { scenario: Scenario, is_chain: Bool, pub readonly cases: List<Case> }
 
 // `effective_size` is about how many independent cases of equal weight would give as good an
 // estimate.
@@ -47,7 +48,11 @@ pub Case is Shown {
   }
 }
 
-internal fn Sample.new(scenario: Scenario, take draws: List<Draw>) -> Sample {
+internal fn Sample.new(
+  scenario: Scenario,
+  take draws: List<Draw>,
+  is_chain: Bool = false,
+) -> Sample {
   heaviest = draws.map(draw => draw.log_weight).max() else panic("a sample has at least one case")
   var cases = List<Case>()
   for draw in take draws {
@@ -55,7 +60,7 @@ internal fn Sample.new(scenario: Scenario, take draws: List<Draw>) -> Sample {
     cases.push(Case { network: scenario.network, states: draw.states, weight })
   }
 
-  Sample { scenario, cases }
+  Sample { scenario, is_chain, cases }
 }
 
 // Estimates the chance that a variable is in a state.
@@ -81,8 +86,19 @@ pub fn Sample.estimate_joint(self, values: [(Str, Str)]) -> Estimate fails Unkno
     if is_hit { hit_weight += weights[index] }
   }
 
-  Estimate {
-    chance: hit_weight / weights.sum(),
-    effective_size: effective_size.of_weights(weights),
+  size = if @is_chain and not @is_settled(wanted) {
+    effective_size.of_chain(hits)
+  } else {
+    effective_size.of_weights(weights)
   }
+
+  Estimate { chance: hit_weight / weights.sum(), effective_size: size }
+}
+
+// Says whether the observed and forced values decide an event by themselves. If so, a chain isn't
+// stuck just because the event never changes.
+fn Sample.is_settled(self, wanted: [Value]) -> Bool {
+  roles = @scenario.roles
+  wanted.all(value => roles[value.position] is not :free)
+    or wanted.any(value => not roles[value.position].admits(value.state))
 }

@@ -48,6 +48,8 @@ fn Scenario.fix(edit self, variable: Str, state: Str, is_forced: Bool)
   }
 }
 
+internal fn Scenario.uses_table(self, position: Size) -> Bool { @roles[position] is not :forced(_) }
+
 pub fn Role.admits(self, state: Size) -> Bool {
   match self {
     :free => true

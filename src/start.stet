@@ -79,7 +79,7 @@ fn Candidates.narrow(edit self, scenario: Scenario, positions: [Size]) -> Bool {
   while not pending.is_empty() {
     var changed = Set<Size>()
     for position in pending {
-      if scenario.roles[position] is :forced(_) { continue }
+      if not scenario.uses_table(position) { continue }
       members = nodes[position].parents.map(parent => parent.position) + [position]
       for index, is_supported in @supported_states(nodes[position], members) {
         if not is_supported.has(true) { return false }

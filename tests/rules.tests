@@ -2,10 +2,12 @@
 
 import random
 
-import causes { NoCaseFound, Sample, forward, weighted }
+import causes {
+  ChainOptions, ImpossibleValues, NoCaseFound, Sample, forward, gibbs, trap_warning, weighted,
+}
 import ./model { Problem, borrowed, has_all, random_problem }
 
-type Method = forward | weighted
+type Method = forward | weighted | gibbs
 
 fn draw(method: Method, problem: Problem, count: Int, next: fn() -> F64) -> Sample? {
   scenario = problem.scenario()
@@ -13,6 +15,16 @@ fn draw(method: Method, problem: Problem, count: Int, next: fn() -> F64) -> Samp
     match method {
       :forward => forward(scenario, count, next)
       :weighted => weighted(scenario, count, next)
+      :gibbs => {
+        (chain, _) = gibbs(scenario, count, next, ChainOptions {
+          burn_in: 0,
+        }) catch ImpossibleValues(_) {
+          expect problem.posterior().is_empty()
+          return none
+        }
+
+        chain
+      }
     }
   } catch NoCaseFound(_) {
     return none
@@ -54,7 +66,7 @@ test "the same numbers give the same cases, whatever a forced variable's table s
 }
 
 test "estimates are as near the exact chances as their effective sizes promise" {
-  var rng = random.new(each(0..40))
+  var rng = random.new(each(0..100))
   method = each(Method.all)
   problem = random_problem(edit rng, has_zeros: rng.chance(0.5))
   posterior = problem.posterior()
@@ -62,6 +74,8 @@ test "estimates are as near the exact chances as their effective sizes promise" 
     expect posterior.is_empty()
     return
   }
+
+  if method is :gibbs and trap_warning(problem.scenario()) is not none { return }
 
   // A value that's paired with itself gives that value's own chance.
   values =
@@ -81,4 +95,17 @@ test "estimates are as near the exact chances as their effective sizes promise" 
       expect estimate.chance.is_near(exact, 5.0 * standard_error)
     }
   }
+}
+
+test "a chain's warning names each table in use that has a zero" (seed: u32, has_zeros: Bool) {
+  var rng = random.new(seed)
+  problem = Problem { ..random_problem(edit rng, has_zeros), observed: [] }
+  expected = problem.variables
+    .filter(variable => variable.table.any(row => row.any(chance => chance == 0.0)))
+    .map(variable => variable.name)
+    .filter(name => problem.forced.all(((forced, _)) => forced != name))
+
+  (_, warning) = gibbs(problem.scenario(), 1, () => rng.float(), ChainOptions { burn_in: 0 })
+  expect (warning is none) == expected.is_empty()
+  if warning is some(found) { expect found.variables.sorted() == expected.sorted() }
 }

@@ -1,0 +1,103 @@
+// Gibbs sampling, which redraws one variable at a time given its neighbors.
+
+import ./choice { choose }
+import ./sample { Count, Draw, Sample }
+import ./scenario { Scenario }
+import ./start
+
+// A sweep redraws each free variable once.
+pub data ChainOptions {
+  // The sweeps that are thrown away at first, while the chain forgets where it began.
+  burn_in: Size = 1_000,
+  // More sweeps between the cases that are kept make them less alike, for the same memory.
+  sweeps_per_case: Count = 1,
+  // States that the chain begins in. Those of the other variables are found by a search.
+  start: List<(Str, Str)> = [],
+  // How many times that search may reach a dead end before it gives up.
+  start_attempts: Count = 1_000,
+}
+
+// The tables of these variables have zeros, so there may be possible cases that a chain can never
+// reach by changing one variable at a time. Its estimates would then be wrong however long it ran.
+pub data TrapWarning { variables: List<Text> }
+
+pub TrapWarning is Shown {
+  fn text(self) -> Text {
+    "single-variable redraws may get trapped by the zeros in these tables: {@variables.join(", ")}"
+  }
+}
+
+pub fn trap_warning(scenario: Scenario) -> TrapWarning? {
+  var variables = List<Text>()
+  for position, node in scenario.network.nodes {
+    if scenario.uses_table(position) and node.variable.table.any(row => row.has(0.0)) {
+      variables.push(node.variable.name)
+    }
+  }
+
+  if variables.is_empty() { none } else { TrapWarning { variables } }
+}
+
+pub fn run<E>(
+  scenario: Scenario,
+  count: Count,
+  random: fn() -> F64 fails E,
+  options: ChainOptions,
+) -> Sample {
+  var states = start.find(scenario.also_observing(options.start), options.start_attempts, random)
+  for _ in 0..options.burn_in { sweep(scenario, edit states, random) }
+
+  var draws = List<Draw>()
+  for _ in 0..count {
+    for _ in 0..options.sweeps_per_case { sweep(scenario, edit states, random) }
+    draws.push(Draw { states })
+  }
+
+  Sample(scenario, draws, is_chain: true)
+}
+
+fn sweep<E>(scenario: Scenario, edit states: [Size], random: fn() -> F64 fails E) {
+  var weights = List<F64>()
+  for position, role in scenario.roles {
+    if role is :free {
+      redraw(scenario, edit states, position, random(), edit weights)
+    }
+  }
+}
+
+// `weights` is only working space, which saves an allocation for each variable.
+fn redraw(
+  scenario: Scenario,
+  edit states: [Size],
+  position: Size,
+  number: F64,
+  edit weights: List<F64>,
+) {
+  weights.clear()
+  var heaviest = -F64.infinity()
+  for state in 0..scenario.network.nodes[position].variable.states.size {
+    states[position] = state
+    log_weight = log_chance_around(scenario, states, position) else -F64.infinity()
+    heaviest = max(heaviest, log_weight)
+    weights.push(log_weight)
+  }
+
+  // The state that the variable had is possible, so `heaviest` is finite.
+  for edit weight in weights {
+    weight = if weight.is_finite() { (weight - heaviest).exp() } else { 0.0 }
+  }
+
+  states[position] = choose(weights, number)
+}
+
+// Returns the logarithm of the part of a case's chance that depends on one variable, which comes
+// from its own table and its children's. Returns none if that part is zero.
+fn log_chance_around(scenario: Scenario, states: [Size], position: Size) -> F64? {
+  nodes = scenario.network.nodes
+  var total = try nodes[position].log_chance(states, states[position])
+  for child in nodes[position].children {
+    if scenario.uses_table(child) { total += try nodes[child].log_chance(states, states[child]) }
+  }
+
+  total
+}

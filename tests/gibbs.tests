@@ -1,0 +1,77 @@
+import random
+
+import causes { ChainOptions, Conflict, Estimate, ImpossibleValues, Network, Scenario, gibbs }
+import ./networks { lawn, many_sensors, yes_no }
+
+test "a chain finds the textbook's chance of rain, and warns of the lawn's zero" {
+  var rng = random.new(1)
+  scenario = Scenario(lawn(), observed: [("wet", "yes")])
+  (sample, warning) = gibbs(scenario, 20_000, () => rng.float())
+  expect sample.cases.size == 20_000 and sample.cases.all(case => case.weight == 1.0)
+  expect sample.estimate("rain", "yes").chance.is_near(0.7079, 0.025)
+  expect "{try warning}"
+    == "single-variable redraws may get trapped by the zeros in these tables: wet"
+}
+
+test "a trapped chain stays where it started, and is worth one case" {
+  var rng = random.new(1)
+  network = Network([yes_no("coin", [], [0.5]), yes_no("echo", ["coin"], [0.0, 1.0])])
+  side = each("no", "yes")
+  (sample, warning) =
+    gibbs(Scenario(network), 100, () => rng.float(), ChainOptions { start: [("echo", side)] })
+  expect sample.estimate("coin", side) == Estimate { chance: 1.0, effective_size: 1.0 }
+  expect (try warning).variables == ["echo"]
+}
+
+test "a sticky chain's effective size matches how far its estimates scatter" {
+  var rng = random.new(1), squared_error = 0.0, promised = 0.0
+  scenario = Scenario(Network([yes_no("coin", [], [0.5]), yes_no("echo", ["coin"], [0.03, 0.97])]))
+  for _ in 0..200 {
+    (sample, warning) = gibbs(scenario, 1_000, () => rng.float(), ChainOptions { burn_in: 0 })
+    estimate = sample.estimate("coin", "yes")
+    expect warning is none and estimate.effective_size < 200.0
+    squared_error += (estimate.chance - 0.5).powi(2)
+    promised += 0.25 / estimate.effective_size
+  }
+
+  expect (squared_error / promised).is_near(1.0, 0.3)
+}
+
+test "an estimate that the evidence settles has every case behind it" {
+  (sample, _) = gibbs(Scenario(lawn(), observed: [("wet", "yes")]), 10, () => 0.5)
+  expect sample.estimate("wet", "yes") == Estimate { chance: 1.0, effective_size: 10.0 }
+  expect sample.estimate_joint([("wet", "no"), ("rain", "no")])
+    == Estimate { chance: 0.0, effective_size: 10.0 }
+}
+
+test "a variable with thousands of children is still redrawn by the right chances" {
+  var rng = random.new(1)
+  (sample, _) = gibbs(many_sensors(), 1_000, () => rng.float(), ChainOptions { burn_in: 0 })
+  expect sample.estimate("fault", "yes").chance.is_near(0.8, 0.05)
+}
+
+fn lawn_chain(count: Int, options: ChainOptions) -> List<Text> {
+  var rng = random.new(1)
+  (sample, _) = gibbs(Scenario(lawn()), count, () => rng.float(), options)
+  sample.cases.map(case => "{case}")
+}
+
+test "burn-in and thinning leave out sweeps of the same chain" {
+  every_sweep = lawn_chain(65, ChainOptions { burn_in: 0 })
+  thinned = lawn_chain(20, ChainOptions { burn_in: 5, sweeps_per_case: 3 })
+  expect thinned == List.filled_by(20, index => every_sweep[7 + 3 * index])
+}
+
+test "a chain is free to leave its start" {
+  cases = lawn_chain(100, ChainOptions { burn_in: 0, start: [("cloudy", "yes")] })
+  expect cases.any(case => case.starts_with("cloudy=no"))
+}
+
+test "a start has to agree with the evidence and the tables" {
+  scenario = Scenario(lawn(), observed: [("wet", "yes")])
+  dry = ChainOptions { start: [("wet", "no")] }
+  expect gibbs(scenario, 1, () => 0.5, dry) fails Conflict { variable: "wet" }
+
+  no_water = ChainOptions { start: [("sprinkler", "no"), ("rain", "no")] }
+  expect gibbs(scenario, 1, () => 0.5, no_water) fails ImpossibleValues {}
+}
