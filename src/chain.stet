@@ -1,6 +1,7 @@
 // Gibbs sampling, which redraws one variable at a time given its neighbors.
 
 import ./choice { choose }
+import ./network { Node, only_parents_select_the_row }
 import ./sample { Count, Draw, Sample }
 import ./scenario { Scenario }
 import ./start
@@ -28,6 +29,12 @@ pub TrapWarning is Shown {
 }
 
 pub fn trap_warning(scenario: Scenario) -> TrapWarning? {
+  claim (result is not none) == any position, node in scenario.network.nodes {
+    scenario.roles[position] is not :forced(_) and any row in node.variable.table {
+      any chance in row { chance == 0.0 }
+    }
+  }
+
   var variables = List<Text>()
   for position, node in scenario.network.nodes {
     if scenario.uses_table(position) and node.variable.table.any(row => row.has(0.0)) {
@@ -44,6 +51,10 @@ pub fn run<E>(
   random: fn() -> F64 fails E,
   options: ChainOptions,
 ) -> Sample {
+  claim if succeeds {
+    result.cases.size == count and result.is_consistent_with(scenario)
+  }
+
   var states = start.find(scenario.also_observing(options.start), options.start_attempts, random)
   for _ in 0..options.burn_in { sweep(scenario, edit states, random) }
 
@@ -57,6 +68,9 @@ pub fn run<E>(
 }
 
 fn sweep<E>(scenario: Scenario, edit states: [Size], random: fn() -> F64 fails E) {
+  proved require scenario.allows(states)
+  claim if succeeds { scenario.allows(states) }
+
   var weights = List<F64>()
   for position, role in scenario.roles {
     if role is :free {
@@ -73,26 +87,51 @@ fn redraw(
   number: F64,
   edit weights: List<F64>,
 ) {
+  proved require scenario.allows(states), scenario.roles.get(position) == :free
+  claim if succeeds { scenario.allows(states) }
+
   weights.clear()
   var heaviest = -F64.infinity()
   for state in 0..scenario.network.nodes[position].variable.states.size {
+    invariant weights.size == state and states.size == (old states).size
+    invariant every other in 0..states.size {
+      other == position or states[other] == (old states)[other]
+    }
+
+    invariant every tried, weight in weights {
+      if weight.is_finite() {
+        is_possible_around(scenario, changed(old states, position, tried), position)
+      }
+    }
+
     states[position] = state
+    prove states == changed(old states, position, state)
     log_weight = log_chance_around(scenario, states, position) else -F64.infinity()
     heaviest = max(heaviest, log_weight)
     weights.push(log_weight)
   }
 
   // The state that the variable had is possible, so `heaviest` is finite.
-  for edit weight in weights {
+  spec log_weights = weights
+  for index, edit weight in weights {
+    invariant weights.size == log_weights.size and identical(weights[index..], log_weights[index..])
+    invariant every done in 0..index {
+      if weights[done] > 0.0 { log_weights[done].is_finite() }
+    }
+
     weight = if weight.is_finite() { (weight - heaviest).exp() } else { 0.0 }
   }
 
   states[position] = choose(weights, number)
+  prove states == changed(old states, position, states[position])
+  proof only_neighbors_matter(scenario, old states, states, position)
 }
 
 // Returns the logarithm of the part of a case's chance that depends on one variable, which comes
 // from its own table and its children's. Returns none if that part is zero.
 fn log_chance_around(scenario: Scenario, states: [Size], position: Size) -> F64? {
+  claim (result is not none) == is_possible_around(scenario, states, position)
+
   nodes = scenario.network.nodes
   var total = try nodes[position].log_chance(states, states[position])
   for child in nodes[position].children {
@@ -100,4 +139,39 @@ fn log_chance_around(scenario: Scenario, states: [Size], position: Size) -> F64?
   }
 
   total
+}
+
+// The rest is only for proofs.
+
+spec fn changed(states: [Size], position: Int, state: Size) -> [Size] {
+  if 0 <= position < states.size {
+    states[..position] + [state] + states[position + 1..]
+  } else {
+    states
+  }
+}
+
+// Whether a variable's own table and its children's tables allow a case.
+spec fn is_possible_around(scenario: Scenario, states: [Size], position: Int) -> Bool {
+  nodes = scenario.network.nodes
+  table_allows(nodes, states, position) and every child in nodes[position].children {
+    scenario.roles.get(child) is some(:forced(_)) or table_allows(nodes, states, child)
+  }
+}
+
+spec fn table_allows(nodes: [Node], states: [Size], position: Int) -> Bool {
+  0 <= position < min(nodes.size, states.size) and nodes[position].allows(states, states[position])
+}
+
+// A change to one free variable can only be ruled out by its own table or a child's.
+proof fn only_neighbors_matter(scenario: Scenario, before: [Size], after: [Size], position: Size) {
+  require scenario.allows(before), scenario.roles.get(position) == :free
+  require after.size == before.size,
+    every other in 0..after.size { other == position or after[other] == before[other] }
+  require is_possible_around(scenario, after, position)
+  claim scenario.allows(after)
+
+  prove every other, state in after { scenario.allows_at(after, other, state) } by {
+    only_parents_select_the_row(scenario.network.nodes[other].parents, before, after)
+  }
 }

@@ -19,6 +19,20 @@ pub data Node {
 }
 
 pub type Network { internal readonly nodes: List<Node>, positions: Map<Text, Size> }
+  // A name leads to the variable that has it.
+  claim every name, position in @positions {
+    position < @nodes.size and @nodes[position].variable.name == name
+  }
+
+  // A node's parents are the variables that the user named, in the same order.
+  claim every node in @nodes { are_named(@nodes, node.parents, node.variable.parents) }
+
+  // A parent comes before its child, and lists it.
+  claim every position, node in @nodes {
+    every parent in node.parents {
+      parent.position < position and @nodes[parent.position].children.has(position)
+    }
+  }
 
 // One state of one variable, by their positions.
 pub data Value { position: Size, state: Size }
@@ -106,14 +120,22 @@ internal fn Network.locate(self, variable: Str, state: Str) -> Value fails Unkno
 
 // Returns the number of the table's row that the parents' states select.
 pub fn Node.row(self, states: [Size]) -> Size {
+  claim result == row_of(@parents, states)
+
   var row = 0
-  for parent in @parents { row = row * parent.state_count + states[parent.position] }
+  for index, parent in @parents {
+    invariant row == row_of(@parents[..index], states)
+
+    row = row * parent.state_count + states[parent.position]
+  }
+
   row
 }
 
 // Returns the chance of each of the variable's states, given the states of its parents.
 pub fn Node.chances(self, states: [Size]) -> [F64] {
   from self
+  claim every state, chance in result { (chance > 0.0) == @allows(states, state) }
 
   @variable.table[@row(states)]
 }
@@ -121,7 +143,42 @@ pub fn Node.chances(self, states: [Size]) -> [F64] {
 // Returns the logarithm of a state's chance, given the states of the parents, or none if it has no
 // chance.
 pub fn Node.log_chance(self, states: [Size], state: Size) -> F64? {
+  claim (result is not none) == @allows(states, state)
+
   row = @row(states)
   chances = @variable.table[row]
   if chances[state] > 0.0 { @log_table[row * chances.size + state] } else { none }
+}
+
+// The rest is only for proofs.
+
+// Whether the user's table gives a state a positive chance, in the row that the parents select.
+pub spec fn Node.allows(self, states: [Size], state: Int) -> Bool {
+  row = row_of(@parents, states)
+  table = @variable.table
+  0 <= row < table.size and 0 <= state < table[row].size and table[row][state] > 0.0
+}
+
+pub spec fn row_of(parents: [Parent], states: [Size]) -> Int {
+  last = parents.last() else return 0
+  row_of(parents[..parents.size - 1], states) * last.state_count
+    + (states.get(last.position) else 0)
+}
+
+pub proof fn only_parents_select_the_row(parents: [Parent], a: [Size], b: [Size]) {
+  claim if every parent in parents { a.get(parent.position) == b.get(parent.position) } {
+    row_of(parents, a) == row_of(parents, b)
+  }
+
+  if parents.size > 0 {
+    only_parents_select_the_row(parents[..parents.size - 1], a, b)
+  }
+}
+
+spec fn are_named(nodes: [Node], parents: [Parent], names: [Text]) -> Bool {
+  parents.size == names.size and every index, parent in parents {
+    parent.position < nodes.size
+      and nodes[parent.position].variable.name == names[index]
+      and nodes[parent.position].variable.states.size == parent.state_count
+  }
 }

@@ -53,6 +53,9 @@ internal fn Sample.new(
   take draws: List<Draw>,
   is_chain: Bool = false,
 ) -> Sample {
+  proved require every draw in draws { scenario.allows(draw.states) }
+  claim result.cases.size == old draws.size and result.is_consistent_with(scenario)
+
   heaviest = draws.map(draw => draw.log_weight).max() else panic("a sample has at least one case")
   var cases = List<Case>()
   for draw in take draws {
@@ -101,4 +104,12 @@ fn Sample.is_settled(self, wanted: [Value]) -> Bool {
   roles = @scenario.roles
   wanted.all(value => roles[value.position] is not :free)
     or wanted.any(value => not roles[value.position].admits(value.state))
+}
+
+// Whether every case has the scenario's observed and forced values, and a positive chance in the
+// table of each variable that isn't forced.
+pub spec fn Sample.is_consistent_with(self, scenario: Scenario) -> Bool {
+  every case in @cases {
+    identical(case.network, scenario.network) and scenario.allows(case.states)
+  }
 }

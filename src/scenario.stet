@@ -1,6 +1,6 @@
 // A network together with the values that were observed or forced.
 
-import ./network { Network, UnknownName }
+import ./network { Network, UnknownName, only_parents_select_the_row }
 
 // An observed variable's table still counts, so its state is evidence about its parents. A forced
 // variable's table is never used.
@@ -10,6 +10,7 @@ pub type Scenario {
   internal readonly network: Frozen<Network>,
   internal readonly roles: List<Role>,
 }
+  claim @roles.size == @network.nodes.size
 
 // A variable was given two different states.
 pub data Conflict { variable: Text }
@@ -33,6 +34,8 @@ pub fn Scenario.new(
 
 internal fn Scenario.also_observing(take self, observed: [(Str, Str)]) -> Scenario
     fails UnknownName | Conflict {
+  claim if succeeds { result.only_observes_more_than(old self) }
+
   for (variable, state) in observed { @fix(variable, state, is_forced: false) }
   self
 }
@@ -54,5 +57,45 @@ pub fn Role.admits(self, state: Size) -> Bool {
   match self {
     :free => true
     :observed(fixed) | :forced(fixed) => state == fixed
+  }
+}
+
+// The rest is only for proofs.
+
+// Whether a whole case has the observed and forced values, and a positive probability.
+internal spec fn Scenario.allows(self, states: [Size]) -> Bool {
+  states.size == @network.nodes.size and @allows_so_far(states)
+}
+
+// The same, for a case of which only the first variables have been drawn.
+internal spec fn Scenario.allows_so_far(self, states: [Size]) -> Bool {
+  every position, state in states { @allows_at(states, position, state) }
+}
+
+internal spec fn Scenario.allows_at(self, states: [Size], position: Int, state: Int) -> Bool {
+  0 <= position < @roles.size and position < @network.nodes.size and match @roles[position] {
+    :free => @network.nodes[position].allows(states, state)
+    :observed(fixed) => state == fixed and @network.nodes[position].allows(states, state)
+    :forced(fixed) => state == fixed
+  }
+}
+
+spec fn Scenario.only_observes_more_than(self, other: Scenario) -> Bool {
+  identical(@network, other.network)
+    and @roles.size == other.roles.size
+    and every position, role in other.roles {
+      @roles[position] == role or (role is :free and @roles[position] is :observed(_))
+    }
+}
+
+// Drawing the next variable changes no row that was already used, since parents come first.
+pub proof fn can_extend(scenario: Scenario, states: [Size], state: Size) {
+  require scenario.allows_so_far(states), scenario.allows_at(states, states.size, state)
+  claim scenario.allows_so_far(states + [state])
+
+  prove every position in 0..=states.size {
+    scenario.allows_at(states + [state], position, (states + [state])[position])
+  } by {
+    only_parents_select_the_row(scenario.network.nodes[position].parents, states, states + [state])
   }
 }

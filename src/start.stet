@@ -7,7 +7,7 @@
 import ./choice { choose }
 import ./network { Node }
 import ./sample { Count, NoCaseFound }
-import ./scenario { Scenario }
+import ./scenario { Scenario, can_extend }
 
 // The zeros in the tables rule out every case that has the given values.
 pub data ImpossibleValues {}
@@ -20,6 +20,8 @@ pub ImpossibleValues is Shown {
 type Candidates { is_open: List<List<Bool>> }
 
 pub fn find<E>(scenario: Scenario, attempts: Count, random: fn() -> F64 fails E) -> List<Size> {
+  claim if succeeds { scenario.allows(result) }
+
   nodes = scenario.network.nodes
   var candidates = Candidates(scenario)
   if not candidates.narrow(scenario, List.filled_by(nodes.size, position => Size(position))) {
@@ -27,7 +29,7 @@ pub fn find<E>(scenario: Scenario, attempts: Count, random: fn() -> F64 fails E)
   }
 
   for _ in 0..attempts {
-    if attempt(scenario, candidates, random) is some(states) { return states }
+    if attempt(scenario, copy candidates, random) is some(states) { return states }
   }
 
   fail NoCaseFound { attempts }
@@ -40,22 +42,25 @@ fn attempt<E>(
   take candidates: Candidates,
   random: fn() -> F64 fails E,
 ) -> List<Size>? {
+  claim if succeeds and result is some(found) { scenario.allows(found) }
+
   var states = List<Size>()
   for position, node in scenario.network.nodes {
-    match scenario.roles[position] {
-      :observed(state) | :forced(state) => states.push(state)
-      :free => {
-        chances = node.chances(states)
-        weights = List.filled_by(chances.size, state => {
-          if candidates.is_open[position][state] { chances[state] } else { 0.0 }
-        })
+    invariant states.size == position and scenario.allows_so_far(states)
 
-        chosen = choose(weights, random())
-        states.push(chosen)
-        candidates.is_open[position] = List.filled_by(chances.size, state => state == chosen)
+    state = match scenario.roles[position] {
+      :forced(forced) => forced
+      :observed(observed) if node.chances(states)[observed] > 0.0 => observed
+      :observed(_) => panic("parents that rule out an observed value were struck out")
+      :free => {
+        chosen = candidates.choose_open(position, node.chances(states), random())
         if not candidates.narrow(scenario, node.children) { return none }
+        chosen
       }
     }
+
+    proof can_extend(scenario, states, state)
+    states.push(state)
   }
 
   states
@@ -69,6 +74,17 @@ fn Candidates.new(scenario: Scenario) -> Candidates {
   }
 
   Candidates { is_open }
+}
+
+// Chooses one of a variable's open states, and strikes out the others.
+fn Candidates.choose_open(edit self, position: Size, chances: [F64], number: F64) -> Size {
+  claim if succeeds { result < chances.size and chances[result] > 0.0 }
+
+  edit is_open = @is_open[position]
+  weights = List.filled_by(chances.size, state => if is_open[state] { chances[state] } else { 0.0 })
+  chosen = choose(weights, number)
+  is_open = List.filled_by(chances.size, state => state == chosen)
+  chosen
 }
 
 // Strikes out what the tables at these positions rule out, and all that follows from that.

@@ -2,9 +2,13 @@
 
 import ./choice { choose }
 import ./sample { Count, Draw, NoCaseFound, Sample }
-import ./scenario { Scenario }
+import ./scenario { Scenario, can_extend }
 
 pub fn forward<E>(scenario: Scenario, attempts: Count, random: fn() -> F64 fails E) -> Sample {
+  claim if succeeds {
+    1 <= result.cases.size <= attempts and result.is_consistent_with(scenario)
+  }
+
   var draws = List<Draw>(), states = List<Size>()
   for _ in 0..attempts {
     if draw_unweighted(scenario, edit states, random) { draws.push(Draw { states }) }
@@ -20,11 +24,16 @@ fn draw_unweighted<E>(
   edit states: List<Size>,
   random: fn() -> F64 fails E,
 ) -> Bool {
+  claim if succeeds and result { scenario.allows(states) }
+
   states.clear()
   for position, node in scenario.network.nodes {
+    invariant states.size == position and scenario.allows_so_far(states)
+
     role = scenario.roles[position]
     state = if role is :forced(forced) { forced } else { choose(node.chances(states), random()) }
     if not role.admits(state) { return false }
+    proof can_extend(scenario, states, state)
     states.push(state)
   }
 
@@ -32,6 +41,10 @@ fn draw_unweighted<E>(
 }
 
 pub fn weighted<E>(scenario: Scenario, attempts: Count, random: fn() -> F64 fails E) -> Sample {
+  claim if succeeds {
+    1 <= result.cases.size <= attempts and result.is_consistent_with(scenario)
+  }
+
   var draws = List<Draw>(), states = List<Size>()
   for _ in 0..attempts {
     log_weight = draw_weighted(scenario, edit states, random) else continue
@@ -49,17 +62,24 @@ pub fn draw_weighted<E>(
   edit states: List<Size>,
   random: fn() -> F64 fails E,
 ) -> F64? {
+  claim if succeeds and result is not none { scenario.allows(states) }
+
   states.clear()
   var log_weight = 0.0
   for position, node in scenario.network.nodes {
-    match scenario.roles[position] {
-      :free => states.push(choose(node.chances(states), random()))
-      :forced(state) => states.push(state)
-      :observed(state) => {
-        log_weight += try node.log_chance(states, state)
-        states.push(state)
+    invariant states.size == position and scenario.allows_so_far(states)
+
+    state = match scenario.roles[position] {
+      :free => choose(node.chances(states), random())
+      :forced(forced) => forced
+      :observed(observed) => {
+        log_weight += try node.log_chance(states, observed)
+        observed
       }
     }
+
+    proof can_extend(scenario, states, state)
+    states.push(state)
   }
 
   log_weight
