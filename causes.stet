@@ -38,6 +38,9 @@ pub type NoCaseFound = sample.NoCaseFound
 // independent and count equally, but rare evidence leaves few of them.
 pub fn forward<E>(scenario: Scenario, attempts: Count, random: fn() -> F64 fails E) -> Sample
     fails E | BadRandomNumber | NoCaseFound {
+  claim if succeeds { 1 <= result.cases.size <= attempts }
+  claim if succeeds { result.is_consistent_with(scenario) }
+
   whole_cases.forward(scenario, attempts, random)
 }
 
@@ -45,6 +48,9 @@ pub fn forward<E>(scenario: Scenario, attempts: Count, random: fn() -> F64 fails
 // makes them. A case that makes them impossible is left out.
 pub fn weighted<E>(scenario: Scenario, attempts: Count, random: fn() -> F64 fails E) -> Sample
     fails E | BadRandomNumber | NoCaseFound {
+  claim if succeeds { 1 <= result.cases.size <= attempts }
+  claim if succeeds { result.is_consistent_with(scenario) }
+
   whole_cases.weighted(scenario, attempts, random)
 }
 
@@ -58,6 +64,12 @@ pub fn gibbs<E>(
   options: ChainOptions = ChainOptions {},
 ) -> (Sample, TrapWarning?)
     fails E | BadRandomNumber | NoCaseFound | ImpossibleValues | UnknownName | Conflict {
+  claim if succeeds {
+    result.0.cases.size == count and result.0.is_consistent_with(scenario)
+  }
+
+  claim if succeeds { (result.1 is not none) == chain.has_zero_in_use(scenario) }
+
   (chain.run(scenario, count, random, options), trap_warning(scenario))
 }
 

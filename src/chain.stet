@@ -29,11 +29,7 @@ pub TrapWarning is Shown {
 }
 
 pub fn trap_warning(scenario: Scenario) -> TrapWarning? {
-  claim (result is not none) == any position, node in scenario.network.nodes {
-    scenario.roles[position] is not :forced(_) and any row in node.variable.table {
-      any chance in row { chance == 0.0 }
-    }
-  }
+  claim (result is not none) == has_zero_in_use(scenario)
 
   var variables = List<Text>()
   for position, node in scenario.network.nodes {
@@ -142,6 +138,14 @@ fn log_chance_around(scenario: Scenario, states: [Size], position: Size) -> F64?
 }
 
 // The rest is only for proofs.
+
+pub spec fn has_zero_in_use(scenario: Scenario) -> Bool {
+  any position, node in scenario.network.nodes {
+    scenario.roles[position] is not :forced(_) and any row in node.variable.table {
+      any chance in row { chance == 0.0 }
+    }
+  }
+}
 
 spec fn changed(states: [Size], position: Int, state: Size) -> [Size] {
   if 0 <= position < states.size {

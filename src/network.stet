@@ -18,7 +18,10 @@ pub data Node {
   log_table: List<F64>,
 }
 
-pub type Network { internal readonly nodes: List<Node>, positions: Map<Text, Size> }
+pub type Network {
+  internal readonly nodes: List<Node>,
+  internal readonly positions: Map<Text, Size>,
+}
   // A name leads to the variable that has it.
   claim every name, position in @positions {
     position < @nodes.size and @nodes[position].variable.name == name
@@ -52,6 +55,12 @@ pub UnknownName is Shown {
 // `tolerance`, and is then used as if it had been scaled to add up exactly.
 pub fn Network.new(variables: [Variable], tolerance: Tolerance = 1e-6) -> Network
     fails InvalidVariable {
+  claim if succeeds {
+    every node in result.nodes {
+      any variable in variables { identical(node.variable, variable) }
+    }
+  }
+
   var network = Network { nodes: [], positions: Map() }
   for index in parents_first(variables) {
     variable = variables[index]
@@ -113,6 +122,11 @@ internal fn Network.position_of(self, variable: Str) -> Size fails UnknownName {
 }
 
 internal fn Network.locate(self, variable: Str, state: Str) -> Value fails UnknownName {
+  claim if succeeds { @positions.get(variable) == result.position }
+  claim if succeeds {
+    @nodes[result.position].variable.states[result.state] == state
+  }
+
   position = @position_of(variable)
   found = @nodes[position].variable.states.find_where(name => name == state)
   Value { position, state: found else fail :state(variable, state) }

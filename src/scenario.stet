@@ -26,17 +26,46 @@ pub fn Scenario.new(
   observed: [(Str, Str)] = [],
   forced: [(Str, Str)] = [],
 ) -> Scenario fails UnknownName | Conflict {
+  claim if succeeds { identical(result.network.value, old network) }
+  claim if succeeds {
+    every value in observed { result.fixes(value.0, value.1) }
+  }
+
+  claim if succeeds {
+    every value in forced { result.fixes(value.0, value.1) }
+  }
+
+  // Forcing a variable cuts it from its parents, and observing it doesn't.
+  claim if succeeds { result.cuts_exactly(forced) }
+
   roles = List.filled(network.nodes.size, Role.free)
   var scenario = Scenario { network: Frozen.of(network), roles }
-  for (variable, state) in forced { scenario.fix(variable, state, is_forced: true) }
+  for index, (variable, state) in forced {
+    invariant identical(scenario.network.value, old network)
+    invariant every role in scenario.roles { role is not :observed(_) }
+    invariant every value in forced[..index] { scenario.fixes(value.0, value.1) }
+    invariant scenario.cuts_exactly(forced[..index])
+
+    scenario.fix(variable, state, is_forced: true)
+  }
+
   scenario.also_observing(observed)
 }
 
 internal fn Scenario.also_observing(take self, observed: [(Str, Str)]) -> Scenario
     fails UnknownName | Conflict {
   claim if succeeds { result.only_observes_more_than(old self) }
+  claim if succeeds {
+    every value in observed { result.fixes(value.0, value.1) }
+  }
 
-  for (variable, state) in observed { @fix(variable, state, is_forced: false) }
+  for index, (variable, state) in observed {
+    invariant @only_observes_more_than(old self)
+    invariant every value in observed[..index] { @fixes(value.0, value.1) }
+
+    @fix(variable, state, is_forced: false)
+  }
+
   self
 }
 
@@ -61,6 +90,25 @@ pub fn Role.admits(self, state: Size) -> Bool {
 }
 
 // The rest is only for proofs.
+
+// Whether a variable was observed in this state, or forced into it.
+pub spec fn Scenario.fixes(self, variable: Str, state: Str) -> Bool {
+  position = @network.positions.get(variable) else return false
+  states = @network.nodes[position].variable.states
+  match @roles[position] {
+    :free => false
+    :observed(fixed) | :forced(fixed) => fixed < states.size and states[fixed] == state
+  }
+}
+
+// Whether the forced variables are just those that these values name.
+pub spec fn Scenario.cuts_exactly(self, values: [(Str, Str)]) -> Bool {
+  every position, role in @roles {
+    (role is :forced(_)) == any value in values {
+      @network.positions.get(value.0) is some(named) and named == position
+    }
+  }
+}
 
 // Whether a whole case has the observed and forced values, and a positive probability.
 internal spec fn Scenario.allows(self, states: [Size]) -> Bool {
