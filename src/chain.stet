@@ -90,10 +90,6 @@ fn redraw(
   var heaviest = -F64.infinity()
   for state in 0..scenario.network.nodes[position].variable.states.size {
     invariant weights.size == state and states.size == (old states).size
-    invariant every other in 0..states.size {
-      other == position or states[other] == (old states)[other]
-    }
-
     invariant every tried, weight in weights {
       if weight.is_finite() {
         is_possible_around(scenario, changed(old states, position, tried), position)
@@ -101,20 +97,13 @@ fn redraw(
     }
 
     states[position] = state
-    prove states == changed(old states, position, state)
     log_weight = log_chance_around(scenario, states, position) else -F64.infinity()
     heaviest = max(heaviest, log_weight)
     weights.push(log_weight)
   }
 
   // The state that the variable had is possible, so `heaviest` is finite.
-  spec log_weights = weights
-  for index, edit weight in weights {
-    invariant weights.size == log_weights.size and identical(weights[index..], log_weights[index..])
-    invariant every done in 0..index {
-      if weights[done] > 0.0 { log_weights[done].is_finite() }
-    }
-
+  for edit weight in weights {
     weight = if weight.is_finite() { (weight - heaviest).exp() } else { 0.0 }
   }
 

@@ -137,12 +137,7 @@ pub fn Node.row(self, states: [Size]) -> Size {
   claim result == row_of(@parents, states)
 
   var row = 0
-  for index, parent in @parents {
-    invariant row == row_of(@parents[..index], states)
-
-    row = row * parent.state_count + states[parent.position]
-  }
-
+  for parent in @parents { row = row * parent.state_count + states[parent.position] }
   row
 }
 

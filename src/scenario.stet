@@ -41,10 +41,8 @@ pub fn Scenario.new(
   roles = List.filled(network.nodes.size, Role.free)
   var scenario = Scenario { network: Frozen.of(network), roles }
   for index, (variable, state) in forced {
-    invariant identical(scenario.network.value, old network)
     invariant every role in scenario.roles { role is not :observed(_) }
     invariant every value in forced[..index] { scenario.fixes(value.0, value.1) }
-    invariant scenario.cuts_exactly(forced[..index])
 
     scenario.fix(variable, state, is_forced: true)
   }

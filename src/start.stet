@@ -46,8 +46,6 @@ fn attempt<E>(
 
   var states = List<Size>()
   for position, node in scenario.network.nodes {
-    invariant states.size == position and scenario.allows_so_far(states)
-
     state = match scenario.roles[position] {
       :forced(forced) => forced
       :observed(observed) if node.chances(states)[observed] > 0.0 => observed

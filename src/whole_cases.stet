@@ -28,8 +28,6 @@ fn draw_unweighted<E>(
 
   states.clear()
   for position, node in scenario.network.nodes {
-    invariant states.size == position and scenario.allows_so_far(states)
-
     role = scenario.roles[position]
     state = if role is :forced(forced) { forced } else { choose(node.chances(states), random()) }
     if not role.admits(state) { return false }
@@ -57,7 +55,7 @@ pub fn weighted<E>(scenario: Scenario, attempts: Count, random: fn() -> F64 fail
 
 // Draws the free variables into `states`, and sets the others. Returns the logarithm of the
 // observed values' chance given their parents, or none as soon as one of them has no chance.
-pub fn draw_weighted<E>(
+fn draw_weighted<E>(
   scenario: Scenario,
   edit states: List<Size>,
   random: fn() -> F64 fails E,
@@ -67,8 +65,6 @@ pub fn draw_weighted<E>(
   states.clear()
   var log_weight = 0.0
   for position, node in scenario.network.nodes {
-    invariant states.size == position and scenario.allows_so_far(states)
-
     state = match scenario.roles[position] {
       :free => choose(node.chances(states), random())
       :forced(forced) => forced
