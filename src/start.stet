@@ -16,8 +16,12 @@ pub ImpossibleValues is Shown {
   fn text(self) -> Text { "the tables rule out every case that has the given values" }
 }
 
-// For each state of each variable, whether it hasn't been struck out.
-type Candidates { is_open: List<List<Bool>> }
+type Candidates {
+  // For each state of each variable, whether it hasn't been struck out.
+  is_open: List<List<Bool>>,
+  // Each variable that the latest choice narrowed, with what was open before.
+  undo_log: List<(Size, List<Bool>)> = [],
+}
 
 pub fn find<E>(scenario: Scenario, attempts: Count, random: fn() -> F64 fails E) -> List<Size> {
   claim if succeeds { scenario.allows(result) }
@@ -28,8 +32,12 @@ pub fn find<E>(scenario: Scenario, attempts: Count, random: fn() -> F64 fails E)
     fail ImpossibleValues {}
   }
 
-  for _ in 0..attempts {
-    if attempt(scenario, copy candidates, random) is some(states) { return states }
+  // The first attempt follows the tables, so that the chain starts somewhere likely. If later ones
+  // did too, they would keep making the same likely choices that led nowhere.
+  for tried in 0..attempts {
+    if attempt(scenario, copy candidates, random, is_uniform: tried > 0) is some(states) {
+      return states
+    }
   }
 
   fail NoCaseFound { attempts }
@@ -41,6 +49,7 @@ fn attempt<E>(
   scenario: Scenario,
   take candidates: Candidates,
   random: fn() -> F64 fails E,
+  is_uniform: Bool,
 ) -> List<Size>? {
   claim if succeeds and result is some(found) { scenario.allows(found) }
 
@@ -51,9 +60,9 @@ fn attempt<E>(
       :observed(observed) if node.chances(states)[observed] > 0.0 => observed
       :observed(_) => panic("parents that rule out an observed value were struck out")
       :free => {
-        chosen = candidates.choose_open(position, node.chances(states), random())
-        if not candidates.narrow(scenario, node.children) { return none }
-        chosen
+        weights =
+          node.chances(states).map(chance => if is_uniform and chance > 0.0 { 1.0 } else { chance })
+        try candidates.choose_open(scenario, position, weights, random)
       }
     }
 
@@ -74,15 +83,43 @@ fn Candidates.new(scenario: Scenario) -> Candidates {
   Candidates { is_open }
 }
 
-// Chooses one of a variable's open states, and strikes out the others.
-fn Candidates.choose_open(edit self, position: Size, chances: [F64], number: F64) -> Size {
-  claim if succeeds { result < chances.size and chances[result] > 0.0 }
+// Draws from a variable's open states until one of them can be settled on. Returns none if none
+// can.
+fn Candidates.choose_open<E>(
+  edit self,
+  scenario: Scenario,
+  position: Size,
+  weights: [F64],
+  random: fn() -> F64 fails E,
+) -> Size? {
+  claim if succeeds and result is some(state) { state < weights.size and weights[state] > 0.0 }
 
-  edit is_open = @is_open[position]
-  weights = List.filled_by(chances.size, state => if is_open[state] { chances[state] } else { 0.0 })
-  chosen = choose(weights, number)
-  is_open = List.filled_by(chances.size, state => state == chosen)
-  chosen
+  var untried = List.filled_by(weights.size, state => {
+    if @is_open[position][state] { weights[state] } else { 0.0 }
+  })
+
+  while untried.any(weight => weight > 0.0) {
+    chosen = choose(untried, random())
+    if @settle(scenario, position, chosen) { return chosen }
+    untried[chosen] = 0.0
+  }
+
+  none
+}
+
+// Strikes out a variable's other states, and all that follows from that. If some variable would
+// have no state left, this changes nothing and returns false.
+fn Candidates.settle(edit self, scenario: Scenario, position: Size, chosen: Size) -> Bool {
+  @undo_log.clear()
+  @keep_only(position, List.filled_by(@is_open[position].size, state => state == chosen))
+  if @narrow(scenario, scenario.network.nodes[position].children) { return true }
+
+  for (narrowed, was_open) in reverse @undo_log { @is_open[narrowed] = was_open }
+  false
+}
+
+fn Candidates.keep_only(edit self, position: Size, take is_kept: List<Bool>) {
+  @undo_log.push((position, replace(edit @is_open[position], is_kept)))
 }
 
 // Strikes out what the tables at these positions rule out, and all that follows from that.
@@ -99,7 +136,7 @@ fn Candidates.narrow(edit self, scenario: Scenario, positions: [Size]) -> Bool {
         if not is_supported.has(true) { return false }
         member = members[index]
         if is_supported != @is_open[member] {
-          @is_open[member] = is_supported
+          @keep_only(member, is_supported)
           changed.add(member)
         }
       }

@@ -1,6 +1,6 @@
 import random as generator
 
-import ../tests/networks { Numbers, lawn, yes_no }
+import ../tests/networks { lawn, yes_no }
 import ./network { Network }
 import ./variable { Variable }
 
@@ -35,19 +35,32 @@ test "values that a table rules out are refused, unless its variable is forced" 
   expect find(Scenario(lawn(), dry, forced: [("wet", "yes")]), 1, () => 0.5) == [1, 0, 0, 1]
 }
 
-test "a dead end leads to another attempt" {
-  // Two copies of a coin can't both be "no", but that only shows once the coin is chosen.
+test "a choice that leaves no way to go on is taken back" {
+  // The alarm needs a fault, but that only shows once both of the paths between them are closed.
   network = Network([
-    yes_no("coin", [], [0.5]),
-    yes_no("left", ["coin"], [0.0, 1.0]),
-    yes_no("right", ["coin"], [0.0, 1.0]),
-    yes_no("either", ["left", "right"], [0.0, 1.0, 1.0, 1.0]),
+    yes_no("fault", [], [1e-9]),
+    yes_no("heat", ["fault"], [0.0, 1.0]),
+    yes_no("smoke", ["fault"], [0.0, 1.0]),
+    yes_no("alarm", ["heat", "smoke"], [0.0, 1.0, 1.0, 1.0]),
   ])
 
-  scenario = Scenario(network, observed: [("either", "yes")])
-  var numbers = Numbers { left: [0.1, 0.9, 0.5, 0.5] }
-  expect find(scenario, 1, () => 0.1) fails NoCaseFound { attempts: 1 }
-  expect find(scenario, 2, () => numbers.next()) == [1, 1, 1, 1]
+  expect find(Scenario(network, observed: [("alarm", "yes")]), 1, () => 0.1) == [1, 1, 1, 1]
+}
+
+test "after a dead end, the next attempt gives rare states an even chance" {
+  // Without the fault, the coins have to differ and also match, which only shows after a later
+  // choice.
+  network = Network([
+    yes_no("fault", [], [1e-9]),
+    yes_no("a", [], [0.5]),
+    yes_no("b", [], [0.5]),
+    yes_no("differ", ["a", "b"], differs),
+    yes_no("match", ["fault", "a", "b"], [1.0, 0.0, 0.0, 1.0, 1.0, 1.0, 1.0, 1.0]),
+  ])
+
+  scenario = Scenario(network, observed: [("differ", "yes"), ("match", "yes")])
+  expect find(scenario, 1, () => 0.6) fails NoCaseFound { attempts: 1 }
+  expect find(scenario, 2, () => 0.6) == [1, 1, 0, 1, 1]
 }
 
 test "the search gives up on three coins that all have to differ" {
