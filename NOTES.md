@@ -18,3 +18,17 @@
 6. The effective number of samples is never more than the number of cases, and it falls when a few
    cases carry most of the weight or a chain barely moves.
 7. The same tables, evidence and random numbers give me the same cases.
+
+## Other rules
+- A variable that's both forced into a state and observed in it counts as forced.
+- A row that's within the tolerance is used as if it had been scaled to add up to exactly 1.
+- Names are compared exactly, so "Yes" isn't "yes".
+- A case prints its variables with parents before children, which may not be the order they were
+  given in.
+- A weighted case that's over 10^323 times lighter than the heaviest is still possible and is still
+  returned, but its weight rounds to 0.
+- If the observed and forced values settle an event by themselves, its effective size in a chain is
+  the number of cases, and not 1.
+- A chain's start isn't one of its cases. Even with no burn-in, the first comes after a sweep.
+- Only an exact zero triggers the warning. A tiny chance that slows a chain shows in the effective
+  size instead.

@@ -1,3 +1,116 @@
 # causes
 
-A Stet package that draws cases from a network of conditional probability tables.
+A Stet package that draws cases from a network of conditional probability tables, also known as a
+discrete Bayesian network. You give it the tables, random numbers, and any values that you observed
+or forced. It gives you cases, estimated chances, and the effective number of samples behind each.
+
+Add it to your project with `stet add DIR local/causes`, where DIR is this folder. It needs no
+permissions.
+
+```stet
+import random
+
+import local/causes { Network, Scenario, Variable }
+
+fn main() {
+  network = Network([
+    Variable { name: "fan", states: ["fine", "broken"], table: [[0.9, 0.1]] },
+    Variable {
+      name: "alarm",
+      states: ["quiet", "ringing"],
+      parents: ["fan"],
+      table: [[0.95, 0.05], [0.1, 0.9]],  // One row for a fine fan, and one for a broken fan.
+    },
+  ])
+
+  var rng = random.new(1)
+
+  // Hearing the alarm makes a broken fan likely. The exact chance is 2/3.
+  heard = Scenario(network, observed: [("alarm", "ringing")])
+  sample = causes.weighted(heard, 100_000, () => rng.float())
+  broken = sample.estimate("fan", "broken")
+  Console.print("{broken.chance.to_fixed(2)}, worth {broken.effective_size.to_fixed(0)} samples")
+
+  // Setting it off yourself leaves the chance at 0.1.
+  set_off = Scenario(network, forced: [("alarm", "ringing")])
+  (chain, warning) = causes.gibbs(set_off, 100_000, () => rng.float())
+  if warning is some(trap) { Log.line("{trap}") }
+  Console.print(chain.estimate("fan", "broken").chance.to_fixed(2))
+  Console.print("{chain.cases[0]}")  // fan=fine, alarm=ringing
+}
+```
+
+demo/main.stet compares all three methods. Build it with `stet build demo/main.stet -o tmp/demo`.
+
+## Tables
+Variables can be listed in any order. A table has a row for each combination of the parents' states,
+with the last parent changing fastest, and a row has a chance for each state. It has to add up to 1
+within a millionth. For rounded tables, write `Network(variables, tolerance: 0.01)`.
+
+## Drawing cases
+`random` is a closure that returns numbers that are at least 0 and less than 1. If it fails, as one
+that reads from a list might, so does the call.
+
+| Call | What it does | When it suits |
+|-|-|-|
+| `forward(scenario, attempts, random)` | Draws whole cases, and keeps those that agree with the evidence. | There's no evidence, or it's common. |
+| `weighted(scenario, attempts, random)` | Fills in the evidence, and weights each case by how likely it makes that. Impossible cases are left out. | The evidence is rare, but its causes aren't. |
+| `gibbs(scenario, count, random, options)` | Makes each case from the last, by redrawing one variable at a time given its neighbors. | There's a lot of evidence, or its causes are rare. |
+
+`gibbs` returns a warning beside its sample if a table in use has a zero. A chain may then be unable
+to reach some possible cases, and its estimates can be wrong however long it runs.
+`trap_warning(scenario)` tells you that in advance. You can leave out `options`, or pass a
+`ChainOptions`:
+
+| Option | Default | Meaning |
+|-|-|-|
+| `burn_in` | 1,000 | Sweeps that are thrown away at first. A sweep redraws each free variable once. |
+| `sweeps_per_case` | 1 | Sweeps for each case that's kept. |
+| `start` | `[]` | States to begin in, as in `[("fan", "broken")]`. A search finds the rest. |
+| `start_attempts` | 1,000 | Dead ends after which that search gives up. |
+
+## Reading a sample
+| Call | What it gives |
+|-|-|
+| `sample.estimate(variable, state)` | An `Estimate`, with a `chance` and an `effective_size`. |
+| `sample.estimate_each(variable)` | Each state's name and estimate. |
+| `sample.estimate_joint([(variable, state), …])` | The estimate that all of these hold together. |
+| `sample.cases` | The cases. Each has `state(variable)`, and a `weight` that's 1 for the heaviest. |
+
+For `forward` and `weighted`, the effective size is Kish's, (Σw)² / Σw². For `gibbs` it comes from
+the autocorrelation of the event that you ask about, and is 1 if that never changed, since the chain
+may be stuck. Neither can allow for cases that were never drawn, such as those with a very rare
+cause. If in doubt, compare two methods, or chains with different starts.
+
+## Failures
+| Failure | Cause |
+|-|-|
+| `InvalidVariable` | A bad table, a repeated or missing name, or a cycle. |
+| `UnknownName` | The network has no such variable or state. |
+| `Conflict` | A variable was given two different states. |
+| `BadRandomNumber` | `random` gave a number that's out of range. |
+| `NoCaseFound` | No attempt agreed with the evidence, which is impossible or needs more attempts. |
+| `ImpossibleValues` | `gibbs` showed that the tables rule out the evidence or the start. |
+
+## Size and speed
+A sample keeps its cases in memory, at 8 bytes for each variable. In bench/main.stet, 100,000 cases
+of 1,000 variables take 800 MB, and about 3 seconds by `weighted` or 15 by `gibbs`.
+
+## What's proved
+These hold for every call that returns a sample, whatever the tables and the random numbers are.
+- Every case has each value that was observed or forced.
+- In every case, each variable that wasn't forced has a state to which its table gives a positive
+  chance, given its parents. For the case that a chain starts from, the observed variables' chances
+  are checked on every call.
+- The variables that are excused from their tables are exactly those that you forced.
+- `gibbs` returns as many cases as you asked for, and a warning exactly when a variable that wasn't
+  forced has a zero in its table.
+
+## What's only tested
+- Estimates come close to the exact chances, with observed and forced values. All three methods are
+  compared with a listing of every case, on random networks. Chains with a warning are left out.
+- A forced variable's table has no effect on the cases, and the same numbers give the same cases.
+- Effective sizes are between 1 and the number of cases, and a chain's matches how far its estimates
+  scatter.
+- A network keeps all of its variables, bad input is refused, and the warning names the right tables.
+- Calls finish without a panic, and find cases when the evidence is possible and not too rare.
