@@ -22,11 +22,11 @@ pub Conflict is Shown {
 // Each value is the name of a variable and the name of one of its states. A variable that's both
 // forced into a state and observed in it counts as forced, since seeing it there tells nothing.
 pub fn Scenario.new(
-  take network: Network,
+  network: Network,
   observed: [(Str, Str)] = [],
   forced: [(Str, Str)] = [],
 ) -> Scenario fails UnknownName | Conflict {
-  claim if succeeds { identical(result.network.value, old network) }
+  claim if succeeds { identical(result.network.value, network) }
   claim if succeeds {
     every value in observed { result.fixes(value.0, value.1) }
   }
