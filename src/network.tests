@@ -64,6 +64,20 @@ test "a wider tolerance accepts a table that was rounded" {
   expect Network([rounded], tolerance: 0.02).nodes.size == 1
 }
 
+test "a row that's just at the tolerance isn't refused for the rounding of floats" {
+  (third, tolerance) = each((0.333333, 1e-6), (0.33, 0.01))
+  die = Variable { name: "die", states: ["1", "2", "3"], table: [[third, third, third]] }
+  expect Network([die], tolerance).nodes.size == 1
+}
+
+test "no tolerance accepts a row of zeros" {
+  never_lands = Variable { ..coin("a"), table: [[0.0, 0.0]] }
+  expect Network([never_lands], 1.0.nextafter(0.0)) fails InvalidVariable {
+    flaw: :wrong_total(0, _),
+    ..,
+  }
+}
+
 test "a refusal names the variable" {
   refusal = InvalidVariable { name: "rain", flaw: :wrong_row_count(2, 3) }
   expect "{refusal}" == `the variable "rain" needs 2 rows, but has 3`

@@ -10,7 +10,7 @@ pub data Variable {
   table: List<List<F64>>,
 }
 
-// How far from 1 a row's total may be. It's under 1, so that a row of zeros is always refused.
+// How far from 1 a row's total may be.
 pub type Tolerance = F64 where 0.0 <= it < 1.0
 
 // Says which variable kept a network from being built, and why.
@@ -64,8 +64,12 @@ internal fn Variable.flaw(self, tolerance: Tolerance) -> Flaw? {
       if not 0.0 <= chance <= 1.0 + tolerance { return :not_a_chance(row, chance) }
     }
 
+    // Without room for rounding, three chances of 0.33 would miss a tolerance of 0.01.
+    rounding = F64(chances.size) * F64.epsilon()
     total = chances.sum()
-    if not total.is_near(1.0, tolerance) { return :wrong_total(row, total) }
+    if total == 0.0 or not total.is_near(1.0, tolerance + rounding) {
+      return :wrong_total(row, total)
+    }
   }
 
   none
