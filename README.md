@@ -98,6 +98,7 @@ of 1,000 variables take 800 MB, and about 3 seconds by `weighted` or 15 by `gibb
 
 ## What's proved
 These hold for every call that returns a sample, whatever the tables and the random numbers are.
+The proofs take those numbers from a closure that reads an arbitrary list (proved.stet).
 - Every case has each value that was observed or forced.
 - In every case, each variable that wasn't forced has a state to which its table gives a positive
   chance, given its parents. For the case that a chain starts from, the observed variables' chances
