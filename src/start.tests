@@ -1,10 +1,8 @@
 import random as generator
 
-import ../tests/networks { lawn, yes_no }
+import ../tests/networks { Numbers, hidden_fault, lawn, three_different_coins, yes_no }
 import ./network { Network }
 import ./variable { Variable }
-
-const differs = [0.0, 1.0, 1.0, 0.0]
 
 test "one attempt explains many symptoms that each need a rare fault" {
   var variables = List<Variable>()
@@ -47,33 +45,47 @@ test "a choice that leaves no way to go on is taken back" {
   expect find(Scenario(network, observed: [("alarm", "yes")]), 1, () => 0.1) == [1, 1, 1, 1]
 }
 
-test "after a dead end, the next attempt gives rare states an even chance" {
-  // Without the fault, the coins have to differ and also match, which only shows after a later
-  // choice.
+test "taking a choice back reopens a variable that it narrowed twice" {
+  // Without the fault the level isn't high. Then the gauge rules out low, and the bell the rest.
   network = Network([
     yes_no("fault", [], [1e-9]),
-    yes_no("a", [], [0.5]),
-    yes_no("b", [], [0.5]),
-    yes_no("differ", ["a", "b"], differs),
-    yes_no("match", ["fault", "a", "b"], [1.0, 0.0, 0.0, 1.0, 1.0, 1.0, 1.0, 1.0]),
+    Variable {
+      name: "level",
+      states: ["low", "middle", "high"],
+      parents: ["fault"],
+      table: [[0.5, 0.5, 0.0], [0.0, 0.0, 1.0]],
+    },
+    yes_no("gauge", ["fault", "level"], [0.0, 1.0, 1.0, 1.0, 1.0, 1.0]),
+    yes_no("bell", ["fault", "level"], [1.0, 0.0, 1.0, 1.0, 1.0, 1.0]),
   ])
 
-  scenario = Scenario(network, observed: [("differ", "yes"), ("match", "yes")])
-  expect find(scenario, 1, () => 0.6) fails NoCaseFound { attempts: 1 }
-  expect find(scenario, 2, () => 0.6) == [1, 1, 0, 1, 1]
+  scenario = Scenario(network, observed: [("gauge", "yes"), ("bell", "yes")])
+  expect find(scenario, 1, () => 0.1) == [1, 2, 1, 1]
+}
+
+test "evidence is followed back through several tables to show that it's impossible" {
+  network = Network([
+    yes_no("fire", [], [0.5]),
+    yes_no("heat", ["fire"], [0.0, 1.0]),
+    yes_no("smoke", ["fire"], [0.0, 1.0]),
+    yes_no("heat alarm", ["heat"], [0.0, 1.0]),
+    yes_no("smoke alarm", ["smoke"], [0.0, 1.0]),
+  ])
+
+  scenario = Scenario(network, observed: [("heat alarm", "yes"), ("smoke alarm", "no")])
+  expect find(scenario, 1, () => 0.5) fails ImpossibleValues {}
+}
+
+test "after a dead end, each later attempt gives rare states an even chance" {
+  expect find(hidden_fault(), 1, () => 0.6) fails NoCaseFound { attempts: 1 }
+  expect find(hidden_fault(), 2, () => 0.6) == [1, 1, 0, 1, 1]
+
+  // A dead end takes three numbers, so here it's the third attempt that draws the fault.
+  var numbers = Numbers { left: List.filled(6, 0.4) + List.filled(3, 0.6) }
+  expect find(hidden_fault(), 3, () => numbers.next()) == [1, 1, 0, 1, 1]
 }
 
 test "the search gives up on three coins that all have to differ" {
-  network = Network([
-    yes_no("a", [], [0.5]),
-    yes_no("b", [], [0.5]),
-    yes_no("c", [], [0.5]),
-    yes_no("ab", ["a", "b"], differs),
-    yes_no("bc", ["b", "c"], differs),
-    yes_no("ca", ["c", "a"], differs),
-  ])
-
   var rng = generator.new(1)
-  scenario = Scenario(network, observed: [("ab", "yes"), ("bc", "yes"), ("ca", "yes")])
-  expect find(scenario, 20, () => rng.float()) fails NoCaseFound { attempts: 20 }
+  expect find(three_different_coins(), 20, () => rng.float()) fails NoCaseFound { attempts: 20 }
 }

@@ -1,7 +1,9 @@
 import random
 
-import causes { ChainOptions, Conflict, Estimate, ImpossibleValues, Network, Scenario, gibbs }
-import ./networks { lawn, many_sensors, yes_no }
+import causes {
+  ChainOptions, Conflict, Estimate, ImpossibleValues, Network, NoCaseFound, Scenario, gibbs,
+}
+import ./networks { hidden_fault, lawn, many_sensors, three_different_coins, yes_no }
 
 test "a chain finds the textbook's chance of rain, and warns of the lawn's zero" {
   var rng = random.new(1)
@@ -74,4 +76,15 @@ test "a start has to agree with the evidence and the tables" {
 
   no_water = ChainOptions { start: [("sprinkler", "no"), ("rain", "no")] }
   expect gibbs(scenario, 1, () => 0.5, no_water) fails ImpossibleValues {}
+}
+
+test "the search for a start makes as many attempts as it's allowed" {
+  once = ChainOptions { start_attempts: 1 }
+  expect gibbs(hidden_fault(), 1, () => 0.6, once) fails NoCaseFound { attempts: 1 }
+
+  twice = ChainOptions { start_attempts: 2 }
+  (sample, _) = gibbs(hidden_fault(), 1, () => 0.6, twice)
+  expect sample.cases[0].state("fault") == "yes"
+
+  expect gibbs(three_different_coins(), 1, () => 0.6) fails NoCaseFound { attempts: 1_000 }
 }

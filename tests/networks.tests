@@ -31,6 +31,36 @@ pub fn many_sensors() -> Scenario {
   Scenario(Network(sensors + [yes_no("fault", [], [0.5])]), observed)
 }
 
+const differs = [0.0, 1.0, 1.0, 0.0]
+
+// Without the rare fault, two coins have to differ and also match. A search only finds that out
+// after a later choice, so it reaches a dead end.
+pub fn hidden_fault() -> Scenario {
+  network = Network([
+    yes_no("fault", [], [1e-9]),
+    yes_no("a", [], [0.5]),
+    yes_no("b", [], [0.5]),
+    yes_no("differ", ["a", "b"], differs),
+    yes_no("match", ["fault", "a", "b"], [1.0, 0.0, 0.0, 1.0, 1.0, 1.0, 1.0, 1.0]),
+  ])
+
+  Scenario(network, observed: [("differ", "yes"), ("match", "yes")])
+}
+
+// Three coins all have to differ. That's impossible, but no one table shows it.
+pub fn three_different_coins() -> Scenario {
+  network = Network([
+    yes_no("a", [], [0.5]),
+    yes_no("b", [], [0.5]),
+    yes_no("c", [], [0.5]),
+    yes_no("ab", ["a", "b"], differs),
+    yes_no("bc", ["b", "c"], differs),
+    yes_no("ca", ["c", "a"], differs),
+  ])
+
+  Scenario(network, observed: [("ab", "yes"), ("bc", "yes"), ("ca", "yes")])
+}
+
 pub data OutOfNumbers {}
 
 // Random numbers that a test has chosen.
