@@ -101,10 +101,15 @@ pub fn Sample.estimate_joint(self, values: [(Str, Str)]) -> Estimate fails Unkno
 // Says whether the observed and forced values decide an event by themselves. If so, a chain isn't
 // stuck just because the event never changes.
 fn Sample.is_settled(self, wanted: [Value]) -> Bool {
+  // Otherwise a stuck chain would be credited with every case.
+  claim if result { is_constant(@scenario, wanted) }
+
   roles = @scenario.roles
   wanted.all(value => roles[value.position] is not :free)
     or wanted.any(value => not roles[value.position].admits(value.state))
 }
+
+// The rest is only for proofs.
 
 // Whether every case has the scenario's observed and forced values, and a positive chance in the
 // table of each variable that isn't forced.
@@ -112,4 +117,17 @@ pub spec fn Sample.is_consistent_with(self, scenario: Scenario) -> Bool {
   every case in @cases {
     identical(case.network, scenario.network) and scenario.allows(case.states)
   }
+}
+
+// Whether an event holds in all of a scenario's possible cases, or in none of them.
+spec fn is_constant(scenario: Scenario, event: [Value]) -> Bool {
+  every a: List<Size> {
+    every b: List<Size> {
+      if scenario.allows(a) and scenario.allows(b) { holds_in(event, a) == holds_in(event, b) }
+    }
+  }
+}
+
+spec fn holds_in(event: [Value], states: [Size]) -> Bool {
+  every value in event { states.get(value.position) == value.state }
 }

@@ -25,25 +25,54 @@ test "a trapped chain stays where it started, and is worth one case" {
   expect (try warning).variables == ["echo"]
 }
 
+test "joining a given value to a trapped one doesn't hide that the chain is stuck" {
+  network = Network([
+    yes_no("coin", [], [0.5]),
+    yes_no("echo", ["coin"], [0.0, 1.0]),
+    yes_no("lamp", [], [0.5]),
+  ])
+
+  lit = ("lamp", "yes")
+  scenario = each(Scenario(network, observed: [lit]), Scenario(network, forced: [lit]))
+  (sample, _) = gibbs(scenario, 100, () => 0.5)
+  expect sample.estimate_joint([lit, ("coin", each("no", "yes"))]).effective_size == 1.0
+}
+
 test "a sticky chain's effective size matches how far its estimates scatter" {
+  (size, exact) = each((1, 0.5), (2, 0.485))
+  values = [("coin", "yes"), ("echo", "yes")]
   var rng = random.new(1), squared_error = 0.0, promised = 0.0
   scenario = Scenario(Network([yes_no("coin", [], [0.5]), yes_no("echo", ["coin"], [0.03, 0.97])]))
   for _ in 0..200 {
     (sample, warning) = gibbs(scenario, 1_000, () => rng.float(), ChainOptions { burn_in: 0 })
-    estimate = sample.estimate("coin", "yes")
+    estimate = sample.estimate_joint(values[..size])
     expect warning is none and estimate.effective_size < 200.0
-    squared_error += (estimate.chance - 0.5).powi(2)
-    promised += 0.25 / estimate.effective_size
+    squared_error += (estimate.chance - exact).powi(2)
+    promised += exact * (1.0 - exact) / estimate.effective_size
   }
 
   expect (squared_error / promised).is_near(1.0, 0.3)
 }
 
-test "an estimate that the evidence settles has every case behind it" {
-  (sample, _) = gibbs(Scenario(lawn(), observed: [("wet", "yes")]), 10, () => 0.5)
+test "an estimate that the given values settle has every case behind it" {
+  wet = ("wet", "yes")
+  scenario = each(Scenario(lawn(), observed: [wet]), Scenario(lawn(), forced: [wet]))
+  (sample, _) = gibbs(scenario, 10, () => 0.5)
   expect sample.estimate("wet", "yes") == Estimate { chance: 1.0, effective_size: 10.0 }
   expect sample.estimate_joint([("wet", "no"), ("rain", "no")])
     == Estimate { chance: 0.0, effective_size: 10.0 }
+}
+
+test "joining given values to an event doesn't change its estimate" {
+  var rng = random.new(1)
+  wet = ("wet", "yes")
+  cloudy = ("cloudy", "no")
+  rain = ("rain", "yes")
+  scenario = Scenario(lawn(), observed: [wet], forced: [cloudy])
+  (sample, _) = gibbs(scenario, 1_000, () => rng.float())
+  alone = sample.estimate_joint([rain])
+  expect 1.0 < alone.effective_size < 1_000.0
+  expect sample.estimate_joint(each([rain, wet, cloudy], [wet, cloudy, rain])) == alone
 }
 
 test "a variable with thousands of children is still redrawn by the right chances" {
