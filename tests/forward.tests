@@ -1,4 +1,4 @@
-import causes { BadRandomNumber, Network, NoCaseFound, Scenario, UnknownName, forward }
+import causes { BadRandomNumber, Network, NoCaseFound, Scenario, UnknownName, Variable, forward }
 import ./networks { Numbers, OutOfNumbers, lawn }
 
 test "each variable takes one number, and is drawn from the row that its parents select" {
@@ -9,6 +9,14 @@ test "each variable takes one number, and is drawn from the row that its parents
 
   expect sample.cases[1].state("sprinkler") == "yes"
   expect sample.cases[1].state("snow") fails UnknownName.variable("snow")
+}
+
+test "a row that was rounded is scaled, so that no state gets all of the difference" {
+  half = each(0.45, 0.55)
+  coin = Variable { name: "coin", states: ["heads", "tails"], table: [[half, half]] }
+  var numbers = Numbers { left: [0.499, 0.501] }
+  sample = forward(Scenario(Network([coin], tolerance: 0.2)), 2, () => numbers.next())
+  expect sample.cases.map(case => "{case}") == ["coin=heads", "coin=tails"]
 }
 
 test "a draw is dropped as soon as it disagrees with the evidence" {

@@ -3,12 +3,13 @@
 
 import random { Rng }
 
-import ../causes { Case, Network, Scenario, Variable }
+import ../causes { Case, Network, Scenario, Tolerance, Variable }
 
 pub data Problem {
   variables: List<Variable>,
   observed: List<(Text, Text)> = [],
   forced: List<(Text, Text)> = [],
+  tolerance: Tolerance = 1e-6,
 }
 
 // The name of each variable's state.
@@ -99,7 +100,7 @@ fn worlds(variables: [Variable]) -> List<World> {
 // The rest converts between the model's types and the package's.
 
 pub fn Problem.scenario(self) -> Scenario {
-  Scenario(Network(@variables), borrowed(@observed), borrowed(@forced))
+  Scenario(Network(@variables, @tolerance), borrowed(@observed), borrowed(@forced))
 }
 
 pub fn Problem.world_of(self, case: Case) -> World {

@@ -65,6 +65,29 @@ test "the same numbers give the same cases, whatever a forced variable's table s
   expect results[0] == results[1]
 }
 
+test "rows that miss 1 give the same cases as rows that add up exactly" (
+  seed: u32,
+  method: Method,
+) {
+  var rng = random.new(seed)
+  problem = random_problem(edit rng, has_zeros: rng.chance(0.5))
+  var rounded = Problem { ..problem, tolerance: 0.25 }
+  for edit variable in rounded.variables {
+    for edit row in variable.table {
+      total = 0.8 + 0.4 * rng.float()
+      for edit chance in row { chance *= total }
+    }
+  }
+
+  results = [problem, rounded].map(version => {
+    var numbers = copy rng
+    sample = draw(method, version, 20, () => numbers.float())
+    sample.map(found => found.cases.map(case => "{case} {case.weight.to_fixed(4)}"))
+  })
+
+  expect results[0] == results[1]
+}
+
 test "estimates are as near the exact chances as their effective sizes promise" {
   var rng = random.new(each(0..100))
   method = each(Method.all)

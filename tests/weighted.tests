@@ -31,7 +31,8 @@ test "evidence too unlikely for a float still gives the right weights" {
 }
 
 test "a row that was rounded is scaled before it's used as a weight" {
-  effect = Variable { ..yes_no("effect", ["cause"], []), table: [[0.45, 0.45], [0.5, 0.5]] }
+  half = each(0.45, 0.55)
+  effect = Variable { ..yes_no("effect", ["cause"], []), table: [[half, half], [0.5, 0.5]] }
   network = Network([yes_no("cause", [], [0.5]), effect], tolerance: 0.2)
   var numbers = Numbers { left: [0.1, 0.9] }
   cases = weighted(Scenario(network, observed: [("effect", "yes")]), 2, () => numbers.next()).cases
