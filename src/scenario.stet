@@ -38,6 +38,22 @@ pub fn Scenario.new(
   // Forcing a variable cuts it from its parents, and observing it doesn't.
   claim if succeeds { result.cuts_exactly(forced) }
 
+  // Nothing counts as evidence unless the user gave it.
+  claim if succeeds {
+    every position, role in result.roles {
+      (role is :free)
+        == not (is_named_in(observed, network, position) or is_named_in(forced, network, position))
+    }
+  }
+
+  // Values are only refused for an unknown name, or for giving a variable two states.
+  claim succeeds
+    == (are_known(observed, network)
+      and are_known(forced, network)
+      and agree(observed, observed)
+      and agree(observed, forced)
+      and agree(forced, forced))
+
   roles = List.filled(network.nodes.size, Role.free)
   var scenario = Scenario { network: Frozen.of(network), roles }
   for index, (variable, state) in forced {
@@ -102,8 +118,29 @@ pub spec fn Scenario.fixes(self, variable: Str, state: Str) -> Bool {
 // Whether the forced variables are just those that these values name.
 pub spec fn Scenario.cuts_exactly(self, values: [(Str, Str)]) -> Bool {
   every position, role in @roles {
-    (role is :forced(_)) == any value in values {
-      @network.positions.get(value.0) is some(named) and named == position
+    (role is :forced(_)) == is_named_in(values, @network.value, position)
+  }
+}
+
+pub spec fn is_named_in(values: [(Str, Str)], network: Network, position: Int) -> Bool {
+  any value in values {
+    network.positions.get(value.0) is some(named) and named == position
+  }
+}
+
+// Whether each value names one of the network's variables, and one of that variable's states.
+pub spec fn are_known(values: [(Str, Str)], network: Network) -> Bool {
+  every value in values {
+    network.positions.get(value.0) is some(position)
+      and any state in network.nodes[position].variable.states { state == value.1 }
+  }
+}
+
+// Whether each variable that's in both lists has the same state in both.
+pub spec fn agree(values: [(Str, Str)], others: [(Str, Str)]) -> Bool {
+  every value in values {
+    every other in others {
+      if value.0 == other.0 { value.1 == other.1 }
     }
   }
 }
