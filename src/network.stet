@@ -27,6 +27,9 @@ pub type Network {
     position < @nodes.size and @nodes[position].variable.name == name
   }
 
+  // Every variable can be found by its name.
+  claim every node in @nodes { @positions.has(node.variable.name) }
+
   // A node's parents are the variables that the user named, in the same order.
   claim every node in @nodes { are_named(@nodes, node.parents, node.variable.parents) }
 
@@ -61,8 +64,24 @@ pub fn Network.new(variables: [Variable], tolerance: Tolerance = 1e-6) -> Networ
     }
   }
 
+  // No variable is lost, and none with a bad table gets in.
+  claim if succeeds {
+    every variable in variables {
+      variable.is_well_formed(tolerance)
+        and result.positions.get(variable.name) is some(position)
+        and identical(result.nodes[position].variable, variable)
+    }
+  }
+
   var network = Network { nodes: [], positions: Map() }
-  for index in parents_first(variables) {
+  order = parents_first(variables)
+  for done, index in order {
+    invariant every added in order[..done] {
+      added < variables.size
+        and variables[added].is_well_formed(tolerance)
+        and network.positions.has(variables[added].name)
+    }
+
     variable = variables[index]
     if variable.flaw(tolerance) is some(flaw) { fail InvalidVariable { name: variable.name, flaw } }
     network.add(variable)
@@ -73,6 +92,18 @@ pub fn Network.new(variables: [Variable], tolerance: Tolerance = 1e-6) -> Networ
 
 // Returns the indexes of the variables, with each one after those of its parents.
 fn parents_first(variables: [Variable]) -> List<u32> fails InvalidVariable {
+  claim if succeeds {
+    every index in 0..variables.size {
+      any listed in result { Int(listed) == index }
+    }
+  }
+
+  claim if succeeds {
+    every later, variable in variables {
+      every earlier in 0..later { variables[earlier].name != variable.name }
+    }
+  }
+
   var indexes = Map<Text, Int>()
   for index, variable in variables {
     if indexes.has(variable.name) {

@@ -43,6 +43,7 @@ test "a table has to have the right shape" {
   expect flaw_in([coin("a", [], 0)]) == ("a", :wrong_row_count(1, 0))
   expect flaw_in([coin("a"), coin("b", ["a"], 3)]) == ("b", :wrong_row_count(2, 3))
   expect flaw_in_row([1.0]) == :wrong_row_size(0)
+  expect flaw_in_row([0.5, 0.5, 0.0]) == :wrong_row_size(0)
 }
 
 test "a count of rows that overflows is refused" {
@@ -56,6 +57,23 @@ test "a row has to hold chances that add up to 1" {
   expect flaw_in_row([0.5, 0.25]) == :wrong_total(0, 0.75)
   expect flaw_in_row([0.0, 0.0]) == :wrong_total(0, 0.0)
   expect flaw_in_row([0.3333333, 0.6666666]) is none
+}
+
+test "by default, a row's total can miss 1 by a millionth on either side" {
+  sign = each(-1.0, 1.0)
+  expect flaw_in_row([0.0, 1.0 + sign * 0.9e-6]) is none
+  expect flaw_in_row([0.5, 0.5 + sign * 1.1e-6]) is some(:wrong_total(0, _))
+}
+
+test "the tolerance doesn't excuse a negative chance" {
+  expect flaw_in_row([1.0, -1e-9]) == :not_a_chance(0, -1e-9)
+}
+
+test "a bad row is found wherever it is in the table" {
+  row = each(0..4)
+  var child = coin("c", ["a", "b"], 4)
+  child.table[row] = [0.5, 0.75]
+  expect flaw_in([coin("a"), coin("b"), child]) == ("c", :wrong_total(row, 1.25))
 }
 
 test "a wider tolerance accepts a table that was rounded" {

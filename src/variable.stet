@@ -54,6 +54,8 @@ pub InvalidVariable is Shown {
 
 // Returns the first thing that's wrong with the variable itself.
 internal fn Variable.flaw(self, tolerance: Tolerance) -> Flaw? {
+  claim (result is none) == @is_well_formed(tolerance)
+
   if @states.is_empty() { return :no_states }
   if first_repeat(@states) is some(state) { return :repeated_state(state) }
   if first_repeat(@parents) is some(parent) { return :repeated_parent(parent) }
@@ -76,11 +78,35 @@ internal fn Variable.flaw(self, tolerance: Tolerance) -> Flaw? {
 }
 
 fn first_repeat(names: [Text]) -> Text? {
+  claim (result is none) == are_distinct(names)
+
   var seen = Set<Text>()
-  for name in names {
+  for index, name in names {
+    invariant every known in seen {
+      any earlier in 0..index { names[earlier] == known }
+    }
+
     if seen.has(name) { return name }
     seen.add(name)
   }
 
   none
+}
+
+// The rest is only for proofs.
+
+// Whether no state or parent is repeated, and each row shares a total of about 1 among the states.
+pub spec fn Variable.is_well_formed(self, tolerance: F64) -> Bool {
+  @states.size > 0 and are_distinct(@states) and are_distinct(@parents) and every row in @table {
+    row.size == @states.size
+      and (every chance in row { 0.0 <= chance <= 1.0 + tolerance })
+      and row.sum() != 0.0
+      and row.sum().is_near(1.0, tolerance + F64(row.size) * F64.epsilon())
+  }
+}
+
+spec fn are_distinct(names: [Text]) -> Bool {
+  every later in 0..names.size {
+    every earlier in 0..later { names[earlier] != names[later] }
+  }
 }
