@@ -33,6 +33,9 @@ pub type Network {
   // A node's parents are the variables that the user named, in the same order.
   claim every node in @nodes { are_named(@nodes, node.parents, node.variable.parents) }
 
+  // The saved logarithms are those of the user's table.
+  claim every node in @nodes { are_logs_of(node.log_table, node.variable.table) }
+
   // A parent comes before its child, and lists it.
   claim every position, node in @nodes {
     every parent in node.parents {
@@ -124,6 +127,8 @@ fn parents_first(variables: [Variable]) -> List<u32> fails InvalidVariable {
 }
 
 fn Network.add(edit self, variable: Variable) fails InvalidVariable {
+  proved require every row in variable.table { row.size == variable.states.size }
+
   name = variable.name
   var parents = List<Parent>(), row_count = 1
   for parent in variable.parents {
@@ -140,7 +145,15 @@ fn Network.add(edit self, variable: Variable) fails InvalidVariable {
 
   for parent in parents { @nodes[parent.position].children.push(@nodes.size) }
   @positions[name] = @nodes.size
-  @nodes.push(Node { variable, parents, log_table: variable.table.flat_map(log_shares) })
+  @nodes.push(Node { variable, parents, log_table: log_table(variable) })
+}
+
+fn log_table(variable: Variable) -> List<F64> {
+  proved require every row in variable.table { row.size == variable.states.size }
+  claim are_logs_of(result, variable.table)
+
+  proof rows_are_evenly_spaced(variable.table, variable.states.size)
+  variable.table.flat_map(log_shares)
 }
 
 fn log_shares(chances: List<F64>) -> List<F64> {
@@ -183,7 +196,9 @@ pub fn Node.chances(self, states: [Size]) -> [F64] {
 // Returns the logarithm of a state's chance, given the states of the parents, or none if it has no
 // chance.
 pub fn Node.log_chance(self, states: [Size], state: Size) -> F64? {
+  proved require are_logs_of(@log_table, @variable.table)
   claim (result is not none) == @allows(states, state)
+  claim if result is some(found) { identical(found, @log_share(states, state)) }
 
   row = @row(states)
   chances = @variable.table[row]
@@ -197,6 +212,32 @@ pub spec fn Node.allows(self, states: [Size], state: Int) -> Bool {
   row = row_of(@parents, states)
   table = @variable.table
   0 <= row < table.size and 0 <= state < table[row].size and table[row][state] > 0.0
+}
+
+// The logarithm of a state's share of the row that the parents select in the user's table.
+pub spec fn Node.log_share(self, states: [Size], state: Int) -> F64 {
+  chances = @variable.table.get(row_of(@parents, states)) else return -F64.infinity()
+  chance = chances.get(state) else return -F64.infinity()
+  chance.ln() - chances.sum().ln()
+}
+
+pub spec fn are_logs_of(logs: [F64], table: [List<F64>]) -> Bool {
+  opaque
+
+  every row, chances in table {
+    every state, chance in chances {
+      logs.get(row * chances.size + state) is some(saved)
+        and identical(saved, chance.ln() - chances.sum().ln())
+    }
+  }
+}
+
+proof fn rows_are_evenly_spaced(table: [List<F64>], width: Size) {
+  require every row in table { row.size == width }
+  claim table.flat_map(log_shares).size == table.size * width
+  claim are_logs_of(table.flat_map(log_shares), table)
+
+  if table.size > 0 { rows_are_evenly_spaced(table[..table.size - 1], width) }
 }
 
 pub spec fn row_of(parents: [Parent], states: [Size]) -> Int {
