@@ -40,6 +40,7 @@ pub fn forward<E>(scenario: Scenario, attempts: Count, random: fn() -> F64 fails
     fails E | BadRandomNumber | NoCaseFound {
   claim if succeeds { 1 <= result.cases.size <= attempts }
   claim if succeeds { result.is_consistent_with(scenario) }
+  claim if succeeds { result.is_unweighted() }
 
   whole_cases.forward(scenario, attempts, random)
 }
@@ -50,6 +51,9 @@ pub fn weighted<E>(scenario: Scenario, attempts: Count, random: fn() -> F64 fail
     fails E | BadRandomNumber | NoCaseFound {
   claim if succeeds { 1 <= result.cases.size <= attempts }
   claim if succeeds { result.is_consistent_with(scenario) }
+
+  // Only what was observed adds to a weight, so forcing a value is no evidence about its causes.
+  claim if succeeds { result.is_weighted_by_evidence(scenario) }
 
   whole_cases.weighted(scenario, attempts, random)
 }
@@ -68,6 +72,7 @@ pub fn gibbs<E>(
     result.0.cases.size == count and result.0.is_consistent_with(scenario)
   }
 
+  claim if succeeds { result.0.is_unweighted() }
   claim if succeeds { (result.1 is not none) == chain.has_zero_in_use(scenario) }
 
   (chain.run(scenario, count, random, options), trap_warning(scenario))

@@ -51,6 +51,8 @@ pub fn run<E>(
     result.cases.size == count and result.is_consistent_with(scenario)
   }
 
+  claim if succeeds { result.is_unweighted() }
+
   var states = start.find(scenario.also_observing(options.start), options.start_attempts, random)
   for _ in 0..options.burn_in { sweep(scenario, edit states, random) }
 

@@ -55,11 +55,21 @@ internal fn Sample.new(
 ) -> Sample {
   proved require every draw in draws { scenario.allows(draw.states) }
   claim result.cases.size == old draws.size and result.is_consistent_with(scenario)
+  claim any top in old draws {
+    every index, draw in old draws {
+      not draw.log_weight > top.log_weight
+        and result.cases[index].states == draw.states
+        and identical(result.cases[index].weight, (draw.log_weight - top.log_weight).exp())
+    }
+  }
+
+  claim if every draw in old draws { identical(draw.log_weight, 0.0) } { result.is_unweighted() }
 
   heaviest = draws.map(draw => draw.log_weight).max() else panic("a sample has at least one case")
   var cases = List<Case>()
   for draw in take draws {
     weight = (draw.log_weight - heaviest).exp()
+    proof no_evidence_weighs_one(draw.log_weight, heaviest)
     cases.push(Case { network: scenario.network, states: draw.states, weight })
   }
 
@@ -119,6 +129,22 @@ pub spec fn Sample.is_consistent_with(self, scenario: Scenario) -> Bool {
   }
 }
 
+// Whether each case's weight is how likely it makes the observed values, divided by how likely the
+// heaviest case makes them.
+pub spec fn Sample.is_weighted_by_evidence(self, scenario: Scenario) -> Bool {
+  any heaviest in @cases {
+    most = scenario.log_evidence(heaviest.states, heaviest.states.size)
+    every case in @cases {
+      own = scenario.log_evidence(case.states, case.states.size)
+      not own > most and identical(case.weight, (own - most).exp())
+    }
+  }
+}
+
+pub spec fn Sample.is_unweighted(self) -> Bool {
+  every case in @cases { case.weight == 1.0 }
+}
+
 // Whether an event holds in all of a scenario's possible cases, or in none of them.
 spec fn is_constant(scenario: Scenario, event: [Value]) -> Bool {
   every a: List<Size> {
@@ -130,4 +156,13 @@ spec fn is_constant(scenario: Scenario, event: [Value]) -> Bool {
 
 spec fn holds_in(event: [Value], states: [Size]) -> Bool {
   every value in event { states.get(value.position) == value.state }
+}
+
+proof fn no_evidence_weighs_one(log_weight: F64, heaviest: F64) {
+  claim if identical(log_weight, 0.0) and identical(heaviest, 0.0) {
+    (log_weight - heaviest).exp() == 1.0
+  } by {
+    prove identical(log_weight - heaviest, 0.0)
+    prove 0.0.exp() == 1.0
+  }
 }

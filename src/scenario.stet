@@ -163,6 +163,20 @@ internal spec fn Scenario.allows_at(self, states: [Size], position: Int, state: 
   }
 }
 
+// The logarithm of the chance that the observed variables have their states, given their parents.
+// Only the first `count` variables are included. A free or forced one adds nothing.
+pub spec fn Scenario.log_evidence(self, states: [Size], count: Int) -> F64 {
+  decreases count
+
+  if not 0 < count <= min(states.size, @roles.size) { return 0.0 }
+  last = count - 1
+  earlier = @log_evidence(states, last)
+  match @roles[last] {
+    :observed(_) => earlier + @network.nodes[last].log_share(states, states[last])
+    :free | :forced(_) => earlier
+  }
+}
+
 spec fn Scenario.only_observes_more_than(self, other: Scenario) -> Bool {
   identical(@network, other.network)
     and @roles.size == other.roles.size
@@ -180,5 +194,20 @@ pub proof fn can_extend(scenario: Scenario, states: [Size], state: Size) {
     scenario.allows_at(states + [state], position, (states + [state])[position])
   } by {
     only_parents_select_the_row(scenario.network.nodes[position].parents, states, states + [state])
+  }
+}
+
+// For the same reason, it doesn't change the weight so far.
+pub proof fn extending_keeps_evidence(scenario: Scenario, states: [Size], state: Size, count: Int) {
+  require 0 <= count <= states.size, count <= scenario.roles.size
+  claim identical(
+    scenario.log_evidence(states + [state], count),
+    scenario.log_evidence(states, count),
+  )
+  decreases count
+
+  if count > 0 {
+    extending_keeps_evidence(scenario, states, state, count - 1)
+    only_parents_select_the_row(scenario.network.nodes[count - 1].parents, states, states + [state])
   }
 }

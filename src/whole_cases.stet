@@ -2,12 +2,14 @@
 
 import ./choice { choose }
 import ./sample { Count, Draw, NoCaseFound, Sample }
-import ./scenario { Scenario, can_extend }
+import ./scenario { Scenario, can_extend, extending_keeps_evidence }
 
 pub fn forward<E>(scenario: Scenario, attempts: Count, random: fn() -> F64 fails E) -> Sample {
   claim if succeeds {
     1 <= result.cases.size <= attempts and result.is_consistent_with(scenario)
   }
+
+  claim if succeeds { result.is_unweighted() }
 
   var draws = List<Draw>(), states = List<Size>()
   for _ in 0..attempts {
@@ -43,8 +45,14 @@ pub fn weighted<E>(scenario: Scenario, attempts: Count, random: fn() -> F64 fail
     1 <= result.cases.size <= attempts and result.is_consistent_with(scenario)
   }
 
+  claim if succeeds { result.is_weighted_by_evidence(scenario) }
+
   var draws = List<Draw>(), states = List<Size>()
   for _ in 0..attempts {
+    invariant every draw in draws {
+      identical(draw.log_weight, scenario.log_evidence(draw.states, draw.states.size))
+    }
+
     log_weight = draw_weighted(scenario, edit states, random) else continue
     draws.push(Draw { states, log_weight })
   }
@@ -61,10 +69,15 @@ fn draw_weighted<E>(
   random: fn() -> F64 fails E,
 ) -> F64? {
   claim if succeeds and result is not none { scenario.allows(states) }
+  claim if succeeds and result is some(found) {
+    identical(found, scenario.log_evidence(states, states.size))
+  }
 
   states.clear()
   var log_weight = 0.0
   for position, node in scenario.network.nodes {
+    invariant identical(log_weight, scenario.log_evidence(states, states.size))
+
     state = match scenario.roles[position] {
       :free => choose(node.chances(states), random())
       :forced(forced) => forced
@@ -75,6 +88,7 @@ fn draw_weighted<E>(
     }
 
     proof can_extend(scenario, states, state)
+    proof extending_keeps_evidence(scenario, states, state, states.size)
     states.push(state)
   }
 
