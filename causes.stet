@@ -41,6 +41,7 @@ pub fn forward<E>(scenario: Scenario, attempts: Count, random: fn() -> F64 fails
   claim if succeeds { 1 <= result.cases.size <= attempts }
   claim if succeeds { result.is_consistent_with(scenario) }
   claim if succeeds { result.is_unweighted() }
+  claim if succeeds and not scenario.has_evidence() { result.cases.size == attempts }
 
   whole_cases.forward(scenario, attempts, random)
 }
@@ -54,6 +55,9 @@ pub fn weighted<E>(scenario: Scenario, attempts: Count, random: fn() -> F64 fail
 
   // Only what was observed adds to a weight, so forcing a value is no evidence about its causes.
   claim if succeeds { result.is_weighted_by_evidence(scenario) }
+  claim if succeeds and not scenario.has_evidence() {
+    result.cases.size == attempts and result.is_unweighted()
+  }
 
   whole_cases.weighted(scenario, attempts, random)
 }

@@ -1,7 +1,7 @@
-// This file is only here for its proof, which follows a value from the names that a user gives to
-// the name that they read back.
+// This file is only here for its proofs, which go from the names that a user gives to what they
+// read back.
 
-import ./causes { ChainOptions, Count, Network, Scenario }
+import ./causes { ChainOptions, Count, Network, Sample, Scenario }
 
 pub type Method = forward | weighted | gibbs(ChainOptions)
 pub data OutOfNumbers {}
@@ -29,14 +29,31 @@ pub fn read_back(
     }
   }
 
-  scenario = Scenario(network, observed, forced)
-  sample = match method {
+  sample = draw(Scenario(network, observed, forced), method, count, edit numbers)
+  sample.cases[case_index].state(variable)
+}
+
+// However unlikely the forced values are, no case is dropped or counts for less because of them.
+pub fn only_force(
+  network: Network,
+  forced: [(Str, Str)],
+  method: Method,
+  count: Count,
+  edit numbers: List<F64>,
+) -> Sample {
+  claim if succeeds {
+    result.cases.size == count and every case in result.cases { case.weight == 1.0 }
+  }
+
+  draw(Scenario(network, [], forced), method, count, edit numbers)
+}
+
+fn draw(scenario: Scenario, method: Method, count: Count, edit numbers: List<F64>) -> Sample {
+  match method {
     :forward => causes.forward(scenario, count, () => next(edit numbers))
     :weighted => causes.weighted(scenario, count, () => next(edit numbers))
     :gibbs(options) => causes.gibbs(scenario, count, () => next(edit numbers), options).0
   }
-
-  sample.cases[case_index].state(variable)
 }
 
 fn next(edit numbers: List<F64>) -> F64 { numbers.pop() else fail OutOfNumbers {} }

@@ -145,6 +145,10 @@ pub spec fn agree(values: [(Str, Str)], others: [(Str, Str)]) -> Bool {
   }
 }
 
+pub spec fn Scenario.has_evidence(self) -> Bool {
+  any role in @roles { role is :observed(_) }
+}
+
 // Whether a whole case has the observed and forced values, and a positive probability.
 internal spec fn Scenario.allows(self, states: [Size]) -> Bool {
   states.size == @network.nodes.size and @allows_so_far(states)
@@ -166,6 +170,7 @@ internal spec fn Scenario.allows_at(self, states: [Size], position: Int, state: 
 // The logarithm of the chance that the observed variables have their states, given their parents.
 // Only the first `count` variables are included. A free or forced one adds nothing.
 pub spec fn Scenario.log_evidence(self, states: [Size], count: Int) -> F64 {
+  claim @has_evidence() or identical(result, 0.0)
   decreases count
 
   if not 0 < count <= min(states.size, @roles.size) { return 0.0 }

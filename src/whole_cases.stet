@@ -10,6 +10,7 @@ pub fn forward<E>(scenario: Scenario, attempts: Count, random: fn() -> F64 fails
   }
 
   claim if succeeds { result.is_unweighted() }
+  claim if succeeds and not scenario.has_evidence() { result.cases.size == attempts }
 
   var draws = List<Draw>(), states = List<Size>()
   for _ in 0..attempts {
@@ -27,6 +28,7 @@ fn draw_unweighted<E>(
   random: fn() -> F64 fails E,
 ) -> Bool {
   claim if succeeds and result { scenario.allows(states) }
+  claim if succeeds and not result { scenario.has_evidence() }
 
   states.clear()
   for position, node in scenario.network.nodes {
@@ -46,6 +48,9 @@ pub fn weighted<E>(scenario: Scenario, attempts: Count, random: fn() -> F64 fail
   }
 
   claim if succeeds { result.is_weighted_by_evidence(scenario) }
+  claim if succeeds and not scenario.has_evidence() {
+    result.cases.size == attempts and result.is_unweighted()
+  }
 
   var draws = List<Draw>(), states = List<Size>()
   for _ in 0..attempts {
@@ -69,6 +74,7 @@ fn draw_weighted<E>(
   random: fn() -> F64 fails E,
 ) -> F64? {
   claim if succeeds and result is not none { scenario.allows(states) }
+  claim if succeeds and result is none { scenario.has_evidence() }
   claim if succeeds and result is some(found) {
     identical(found, scenario.log_evidence(states, states.size))
   }
