@@ -78,9 +78,15 @@ pub fn gibbs<E>(
 
   claim if succeeds { result.0.is_unweighted() }
   claim if succeeds { (result.1 is not none) == chain.has_zero_in_use(scenario) }
+  claim if succeeds and result.1 is some(warning) { warning.names_the_zeros_in(scenario) }
 
   (chain.run(scenario, count, random, options), trap_warning(scenario))
 }
 
 // Returns the warning that `gibbs` would, so that you can choose a method before you draw.
-pub fn trap_warning(scenario: Scenario) -> TrapWarning? { chain.trap_warning(scenario) }
+pub fn trap_warning(scenario: Scenario) -> TrapWarning? {
+  claim (result is not none) == chain.has_zero_in_use(scenario)
+  claim if result is some(warning) { warning.names_the_zeros_in(scenario) }
+
+  chain.trap_warning(scenario)
+}

@@ -3,7 +3,7 @@
 import ./choice { choose }
 import ./network { Node, only_parents_select_the_row }
 import ./sample { Count, Draw, Sample }
-import ./scenario { Scenario }
+import ./scenario { Role, Scenario }
 import ./start
 
 // A sweep redraws each free variable once.
@@ -30,6 +30,7 @@ pub TrapWarning is Shown {
 
 pub fn trap_warning(scenario: Scenario) -> TrapWarning? {
   claim (result is not none) == has_zero_in_use(scenario)
+  claim if result is some(warning) { warning.names_the_zeros_in(scenario) }
 
   var variables = List<Text>()
   for position, node in scenario.network.nodes {
@@ -131,10 +132,21 @@ fn log_chance_around(scenario: Scenario, states: [Size], position: Size) -> F64?
 // The rest is only for proofs.
 
 pub spec fn has_zero_in_use(scenario: Scenario) -> Bool {
-  any position, node in scenario.network.nodes {
-    scenario.roles[position] is not :forced(_) and any row in node.variable.table {
-      any chance in row { chance == 0.0 }
+  any position, node in scenario.network.nodes { uses_a_zero(node, scenario.roles[position]) }
+}
+
+// Whether the warning names each variable whose table is in use and has a zero, and no other.
+pub spec fn TrapWarning.names_the_zeros_in(self, scenario: Scenario) -> Bool {
+  every name: Text {
+    @variables.has(name) == any position, node in scenario.network.nodes {
+      node.variable.name == name and uses_a_zero(node, scenario.roles[position])
     }
+  }
+}
+
+spec fn uses_a_zero(node: Node, role: Role) -> Bool {
+  role is not :forced(_) and any row in node.variable.table {
+    any chance in row { chance == 0.0 }
   }
 }
 
