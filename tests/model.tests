@@ -48,8 +48,23 @@ fn random_row(edit rng: Rng, size: Size, has_zeros: Bool) -> List<F64> {
   var weights =
     List.filled_by(size, _ => if has_zeros and rng.chance(0.6) { 0.0 } else { 0.2 + rng.float() })
   weights[rng.below(size)] += 0.5
-  weights.map(weight => weight / weights.sum())
+  shares(weights)
 }
+
+// Makes about half of the chances rare, as real faults are, by a factor of up to a trillion.
+pub fn Problem.make_rare(edit self, edit rng: Rng) {
+  for edit variable in @variables {
+    for edit row in variable.table {
+      for edit chance in row {
+        if rng.chance(0.5) { chance *= 10.0.pow(-12.0 * rng.float()) }
+      }
+
+      row = shares(row)
+    }
+  }
+}
+
+fn shares(weights: [F64]) -> List<F64> { weights.map(weight => weight / weights.sum()) }
 
 // Returns the chance of a world once the forced variables are cut off, or 0 if it lacks a given
 // value.
@@ -58,17 +73,42 @@ pub fn Problem.chance_of(self, world: World) -> F64 {
 
   var chance = 1.0
   for variable in @variables {
-    if @forced.any(((name, _)) => name == variable.name) { continue }
-    parents = variable.parents.flat_map(name => @variables.filter(other => other.name == name))
-    for row, combination in worlds(parents) {
-      if not combination.all((name, state) => world.get(name) == state) { continue }
-      for column, state in variable.states {
-        if world.get(variable.name) == state { chance *= variable.table[row][column] }
-      }
-    }
+    if state_in(@forced, variable) is none { chance *= @entry(variable, world) }
   }
 
   chance
+}
+
+// Returns the row of a variable's table for the states that its parents have in a world.
+pub fn Problem.row(self, variable: Variable, world: World) -> List<F64> {
+  parents = variable.parents.flat_map(name => @variables.filter(other => other.name == name))
+  found = worlds(parents)
+    .find_where(combination => { combination.all((name, state) => world.get(name) == state) })
+
+  variable.table[found else panic("each parent has a state")]
+}
+
+// Returns the chance that this row gives to the variable's own state.
+pub fn Problem.entry(self, variable: Variable, world: World) -> F64 {
+  column = variable.states.find_where(state => world.get(variable.name) == state)
+  @row(variable, world)[column else panic("the variable has a state")]
+}
+
+// Returns the chance of each of a variable's states, given all the rest of a world.
+pub fn Problem.given_the_rest(self, variable: Variable, world: World) -> List<F64> {
+  shares(variable.states.map(state => {
+    var changed = copy world
+    changed[variable.name] = state
+    @chance_of(changed)
+  }))
+}
+
+pub fn state_in(values: [(Text, Text)], variable: Variable) -> Text? {
+  for (name, state) in values {
+    if name == variable.name { return state }
+  }
+
+  none
 }
 
 // Returns the worlds that can happen, each with its chance given the evidence.

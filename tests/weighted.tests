@@ -24,6 +24,18 @@ test "a case that rules out the evidence is left out" {
   expect weighted(scenario, 5, () => 0.0) fails NoCaseFound { attempts: 5 }
 }
 
+test "a draw takes no more numbers once it has ruled out the evidence" {
+  network = Network([
+    yes_no("fault", [], [0.5]),
+    yes_no("alarm", ["fault"], [0.0, 1.0]),
+    yes_no("call", ["alarm"], [0.5, 0.5]),
+  ])
+
+  var numbers = Numbers { left: [0.1, 0.9, 0.1] }
+  cases = weighted(Scenario(network, observed: [("alarm", "yes")]), 2, () => numbers.next()).cases
+  expect cases.map(case => "{case}") == ["fault=yes, alarm=yes, call=no"]
+}
+
 test "evidence too unlikely for a float still gives the right weights" {
   var numbers = Numbers { left: [0.1, 0.9] }
   cases = weighted(many_sensors(), 2, () => numbers.next()).cases
