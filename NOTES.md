@@ -1,6 +1,12 @@
 # Notes
 
 ## Open questions
+- **Should a weighted estimate have an effective size of its own?** For now every event gets Kish's,
+  which can be over ten times too hopeful for a rare fault. See "Rare causes" in README.md.
+- **Should tiny chances trigger a warning too?** SPEC.md only names zeros, so for now they don't. But
+  they can hold a chain for a whole run, and "enough cases" in rule 4 can then be more than anyone
+  could draw. A chance under about 10^-16 is finer than the random numbers, so it may never be
+  drawn, and rule 4 isn't met where the answer depends on drawing it.
 - **What does forward sampling do with evidence?** SPEC.md says that every case agrees with the
   evidence, so for now it throws away each draw that doesn't.
 - **Do the zeros in a forced variable's table trigger the warning?** For now they don't, since that
@@ -16,7 +22,8 @@
    was warned of a trap.
 5. If a table in use has a zero, I can't get Gibbs cases without also getting the warning.
 6. The effective number of samples is never more than the number of cases, and it falls when a few
-   cases carry most of the weight or a chain barely moves.
+   cases carry most of the weight, or when the event that I ask about holds and fails in long
+   stretches of a chain.
 7. The same tables, evidence and random numbers give me the same cases.
 
 ## Other rules
@@ -28,7 +35,7 @@
 - A weighted case that's over 10^323 times lighter than the heaviest is still possible and is still
   returned, but its weight rounds to 0.
 - If the observed and forced values settle an event by themselves, its effective size in a chain is
-  the number of cases, and not 1.
+  the number of cases, and not 1. That's when it names only given values, or contradicts one.
 - A chain's start isn't one of its cases. Even with no burn-in, the first comes after a sweep.
-- Only an exact zero triggers the warning. A tiny chance that slows a chain shows in the effective
-  size instead.
+- Only an exact zero triggers the warning. A tiny chance that slows a chain gives none, and may not
+  show in an effective size either.

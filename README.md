@@ -55,7 +55,7 @@ that reads from a list might, so does the call.
 |-|-|-|
 | `forward(scenario, attempts, random)` | Draws whole cases, and keeps those that agree with the evidence. | There's no evidence, or it's common. |
 | `weighted(scenario, attempts, random)` | Fills in the evidence, and weights each case by how likely it makes that. Impossible cases are left out. | The evidence is rare, but its causes aren't. |
-| `gibbs(scenario, count, random, options)` | Makes each case from the last, by redrawing one variable at a time given its neighbors. | There's a lot of evidence, or its causes are rare. |
+| `gibbs(scenario, count, random, options)` | Makes each case from the last, by redrawing one variable at a time given its neighbors. | There's a lot of evidence, or its cause is rare, but rare causes don't compete to explain it. |
 
 `gibbs` returns a warning beside its sample if a table in use has a zero. A chain may then be unable
 to reach some possible cases, and its estimates can be wrong however long it runs.
@@ -77,10 +77,33 @@ to reach some possible cases, and its estimates can be wrong however long it run
 | `sample.estimate_joint([(variable, state), …])` | The estimate that all of these hold together. |
 | `sample.cases` | The cases. Each has `state(variable)`, and a `weight` that's 1 for the heaviest. |
 
-For `forward` and `weighted`, the effective size is Kish's, (Σw)² / Σw². For `gibbs` it comes from
-the autocorrelation of the event that you ask about, and is 1 if that never changed, since the chain
-may be stuck. Neither can allow for cases that were never drawn, such as those with a very rare
-cause. If in doubt, compare two methods, or chains with different starts.
+For `forward` and `weighted`, the effective size is Kish's, (Σw)² / Σw². It says how even the weights
+are, and is the same for every event. For `gibbs` it comes from the autocorrelation of the event that
+you ask about. If that never changed, it's 1, since the chain may be stuck, unless the observed and
+forced values settle the event.
+
+## Rare causes
+A small effective size is a reason for doubt, but a large one doesn't show that an estimate is good.
+When causes are rare, don't work out an error bar from the one that `weighted` or `gibbs` gives.
+
+**Weights can be nearly even while an estimate rests on a few cases.** Say that a fault has a chance
+of 0.001, and you observe a sensor that trips with a chance of 0.95 if it's there and 0.05 if not.
+Of 10,000 weighted cases, about 10 have the fault. The effective size is about 7,600, but the
+fault's estimates scatter like those of roughly 600 independent cases. So count the cases that have
+the cause.
+
+**A chain can stay with one explanation, with no warning.** Say that faults f and g each have a
+chance of 0.00001, and either would explain four symptoms that you observe. An outage has a chance
+of 0.8 with f and 0.1 without, so its exact chance is 0.45. A typical chain of 10,000 cases never
+leaves f. It says 0.80 with an effective size of about 9,500, since the outage itself keeps changing.
+Other random numbers usually give the same answer. `weighted` usually draws neither fault, and says
+0.10 with an effective size of 10,000.
+
+To look for that, `start` a chain from each cause that you suspect, and see whether they agree. Here
+they say 0.80 and 0.10. Ask about the causes too, since one that never changed has an effective size
+of 1. Neither check can show that nothing was missed.
+
+A chance under about 10^-16 is finer than the random numbers, and may never be drawn at all.
 
 ## Failures
 | Failure | Cause |

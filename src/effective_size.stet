@@ -1,4 +1,5 @@
-// Works out how many independent cases of equal weight a sample is worth.
+// Discounts the number of cases for uneven weights, or for correlation in a chain. Both measures
+// only see the cases that were drawn, so with rare causes they can overstate a sample's worth.
 
 import math
 
@@ -7,7 +8,7 @@ import math
 const max_batches = 2_048
 
 // Returns Kish's effective size for independent cases with these weights, of which the largest
-// is 1.
+// is 1. It's the same for every event, even one whose estimate rests on just a few of the cases.
 pub fn of_weights(weights: [F64]) -> F64 {
   total = weights.sum()
   size = total * (total / weights.sum(weight => weight * weight))
@@ -16,8 +17,10 @@ pub fn of_weights(weights: [F64]) -> F64 {
   min(size, F64(weights.size))
 }
 
-// Returns the effective size of a chain for one event, given whether that held in each case. It's
-// the number of independent cases whose estimate would vary as much as the chain's does.
+// Returns the effective size of a chain for one event, given whether that held in each case. If the
+// chain has moved among all of its likely cases, that's about the number of independent cases whose
+// estimate would vary as much. But an event can keep changing while its causes are stuck, and this
+// can't see that.
 pub fn of_chain(hits: [Bool]) -> F64 {
   // A chain in which the event never changed can't be told from one that's stuck on its first case.
   hit_count = hits.count(is_hit => is_hit)

@@ -14,8 +14,9 @@ pub data Draw { states: List<Size>, log_weight: F64 = 0.0 }
 // In a chain, each case was made from the one before it. Otherwise the cases are independent.
 pub type Sample { scenario: Scenario, is_chain: Bool, pub readonly cases: List<Case> }
 
-// `effective_size` is about how many independent cases of equal weight would give as good an
-// estimate.
+// `effective_size` is the number of cases, discounted for uneven weights, or in a chain for the
+// event's correlation from case to case. It isn't a bound on the error. With rare causes it can be
+// large while `chance` is far off, as README.md shows.
 pub data Estimate { chance: F64, effective_size: F64 }
 
 // No attempt agreed with the evidence, which is either impossible or too rare for that many.

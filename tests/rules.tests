@@ -88,7 +88,7 @@ test "rows that miss 1 give the same cases as rows that add up exactly" (
   expect results[0] == results[1]
 }
 
-test "estimates are as near the exact chances as their effective sizes promise" {
+test "on mild tables, estimates are as near the exact chances as their effective sizes suggest" {
   var rng = random.new(each(0..100))
   method = each(Method.all)
   problem = random_problem(edit rng, has_zeros: rng.chance(0.5))

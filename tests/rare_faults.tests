@@ -1,0 +1,106 @@
+// What estimates and effective sizes do and don't tell you when faults are rare. These are the
+// examples under "Rare causes" in README.md, so if an answer changes, that has to change too.
+
+import random
+
+import causes {
+  ChainOptions, Estimate, Network, Sample, Scenario, Variable, forward, gibbs, weighted,
+}
+import ./networks { yes_no }
+
+const count = 10_000
+
+fn tripped_sensor() -> Scenario {
+  network = Network([yes_no("fault", [], [0.001]), yes_no("sensor", ["fault"], [0.05, 0.95])])
+  Scenario(network, observed: [("sensor", "yes")])
+}
+
+const fault_chance = 0.001 * 0.95 / (0.001 * 0.95 + 0.999 * 0.05)
+
+// `real_size` is the number of independent cases whose estimates would scatter as much as these
+// did.
+data Runs { mean_chance: F64, mean_effective_size: F64, real_size: F64 }
+
+fn estimate_fault_repeatedly<E>(draw: fn() -> Sample fails E) -> Runs {
+  estimates = List.filled_by(200, _ => draw().estimate("fault", "yes"))
+  runs = F64(estimates.size)
+  variance = estimates.sum(estimate => (estimate.chance - fault_chance).powi(2)) / runs
+  Runs {
+    mean_chance: estimates.sum(estimate => estimate.chance) / runs,
+    mean_effective_size: estimates.sum(estimate => estimate.effective_size) / runs,
+    real_size: fault_chance * (1.0 - fault_chance) / variance,
+  }
+}
+
+test "forward sampling finds a rare fault's chance, and its effective size matches the scatter" {
+  var rng = random.new(1)
+  runs = estimate_fault_repeatedly(() => forward(tripped_sensor(), count, () => rng.float()))
+  expect runs.mean_chance.is_near(fault_chance, 0.0015)
+  expect (runs.mean_effective_size / runs.real_size).is_near(1.0, 0.3)
+}
+
+test "a chain finds a lone rare fault's chance, and its effective size matches the scatter" {
+  var rng = random.new(1)
+  runs = estimate_fault_repeatedly(() => gibbs(tripped_sensor(), count, () => rng.float()).0)
+  expect runs.mean_chance.is_near(fault_chance, 0.0004)
+  expect (runs.mean_effective_size / runs.real_size).is_near(1.0, 0.3)
+}
+
+test "weighting finds a rare fault's chance, but scatters far more than Kish's size suggests" {
+  var rng = random.new(1)
+  runs = estimate_fault_repeatedly(() => weighted(tripped_sensor(), count, () => rng.float()))
+  expect runs.mean_chance.is_near(fault_chance, 0.0015)
+  expect runs.mean_effective_size.is_near(7_600.0, 200.0)
+  expect runs.real_size.is_near(550.0, 150.0)
+}
+
+// Either of two rare faults explains four symptoms, and they're equally likely. An outage has a
+// chance of 0.8 with f and 0.1 without, so its exact chance is 0.45.
+fn rival_faults() -> Scenario {
+  var variables: List<Variable> = [
+    yes_no("f", [], [1e-5]),
+    yes_no("g", [], [1e-5]),
+    yes_no("outage", ["f"], [0.1, 0.8]),
+  ]
+  var observed = List<(Str, Str)>()
+  chances = [0, 1, 1, 2].map(fault_count => 1.0 - 0.999 * 0.1.powi(fault_count))
+  for symptom in ["heat", "noise", "smell", "smoke"] {
+    variables.push(yes_no(symptom, ["f", "g"], chances))
+    observed.push((symptom, "yes"))
+  }
+
+  Scenario(Network(variables), observed)
+}
+
+test "a chain can stay with one of two rare faults, with no warning and a large effective size" {
+  var rng = random.new(1), misleading = 0
+  for _ in 0..20 {
+    (sample, warning) = gibbs(rival_faults(), count, () => rng.float())
+    expect warning is none
+    outage = sample.estimate("outage", "yes")
+    if outage.chance.is_near(0.8, 0.02) and outage.effective_size > 8_000.0 { misleading += 1 }
+  }
+
+  expect misleading > 10
+}
+
+test "starting a chain from each fault shows that they disagree" {
+  (f, g, outage) = each(("yes", "no", 0.8), ("no", "yes", 0.1))
+  var rng = random.new(1)
+  options = ChainOptions { start: [("f", f), ("g", g)] }
+  (sample, _) = gibbs(rival_faults(), count, () => rng.float(), options)
+  expect sample.estimate("outage", "yes").chance.is_near(outage, 0.02)
+  expect sample.estimate("f", f) == Estimate { chance: 1.0, effective_size: 1.0 }
+}
+
+test "a weighted sample that drew neither fault still counts every case" {
+  var rng = random.new(1)
+  outage = weighted(rival_faults(), count, () => rng.float()).estimate("outage", "yes")
+  expect outage.chance.is_near(0.1, 0.02) and outage.effective_size == F64(count)
+}
+
+test "a chance that's finer than the random numbers may never be drawn" {
+  scenario = Scenario(Network([yes_no("fault", [], [1e-20])]))
+  number = each(0.0, 1.0.nextafter(0.0))
+  expect forward(scenario, 1, () => number).cases[0].state("fault") == "no"
+}
