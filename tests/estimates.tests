@@ -1,4 +1,4 @@
-import causes { Estimate, Scenario, UnknownName, forward, weighted }
+import causes { Estimate, Network, Scenario, UnknownName, Variable, forward, weighted }
 import random
 import ./networks { Numbers, lawn }
 
@@ -16,6 +16,13 @@ test "an estimate is the share of the weight that agrees with it" {
     == [("no", sample.estimate("cloudy", "no")), ("yes", cloudy)]
 }
 
+test "each state is estimated, in the order that they were declared" {
+  level = Variable { name: "level", states: ["low", "middle", "high"], table: [[0.25, 0.5, 0.25]] }
+  sample = forward(Scenario(Network([level])), 1, () => 0.5)
+  expect sample.estimate_each("level").map(((state, estimate)) => "{state} {estimate.chance}")
+    == ["low 0", "middle 1", "high 0"]
+}
+
 test "only the cases that forward sampling kept count toward its effective size" {
   var numbers = Numbers { left: [0.4, 0.4, 0.6, 0.6, 0.6, 0.6] }
   sample = forward(Scenario(lawn(), observed: [("cloudy", "yes")]), 3, () => numbers.next())
@@ -25,6 +32,7 @@ test "only the cases that forward sampling kept count toward its effective size"
 test "a misspelled name is refused, and isn't given a chance of 0" {
   sample = forward(Scenario(lawn()), 1, () => 0.5)
   expect sample.estimate("rain", "Yes") fails UnknownName.state("rain", "Yes")
+  expect sample.estimate("Rain", "yes") fails UnknownName.variable("Rain")
   expect sample.estimate_each("snow") fails UnknownName.variable("snow")
 }
 

@@ -120,6 +120,30 @@ test "on mild tables, estimates are as near the exact chances as their effective
   }
 }
 
+test "an estimate is its cases' share of the weight, and its size is from 1 to their number" (
+  seed: u32,
+  method: Method,
+) {
+  var rng = random.new(seed)
+  var problem = random_problem(edit rng, has_zeros: rng.chance(0.3))
+  if rng.chance(0.5) { problem.make_rare(edit rng) }
+  sample = draw(method, problem, 30, () => rng.float()) else return
+  total = sample.cases.sum(case => case.weight)
+
+  // The event starts empty, and may come to repeat a value or to contradict itself.
+  var event = List<(Text, Text)>()
+  for _ in 0..6 {
+    hits = sample.cases.filter(case => has_all(problem.world_of(case), event))
+    estimate = sample.estimate_joint(borrowed(event))
+    expect 0.0 <= estimate.chance <= 1.0
+    expect estimate.chance.is_near(hits.sum(case => case.weight) / total, 1e-12 * estimate.chance)
+    expect 1.0 <= estimate.effective_size <= F64(sample.cases.size)
+
+    variable = try rng.choice(problem.variables)
+    event.push((variable.name, try rng.choice(variable.states)))
+  }
+}
+
 test "a chain's warning names each table in use that has a zero" (seed: u32, has_zeros: Bool) {
   var rng = random.new(seed)
   problem = Problem { ..random_problem(edit rng, has_zeros), observed: [] }

@@ -42,6 +42,14 @@ test "evidence too unlikely for a float still gives the right weights" {
   expect cases[0].weight.is_near(0.25, 1e-9) and cases[1].weight == 1.0
 }
 
+test "a possible case is returned even if its weight rounds to 0" {
+  sensors = ["a", "b"].map(name => yes_no(name, ["fault"], [1e-200, 0.5]))
+  network = Network(sensors + [yes_no("fault", [], [0.5])])
+  scenario = Scenario(network, observed: [("a", "yes"), ("b", "yes")])
+  var numbers = Numbers { left: [0.1, 0.9] }
+  expect weighted(scenario, 2, () => numbers.next()).cases.map(case => case.weight) == [0.0, 1.0]
+}
+
 test "a row that was rounded is scaled before it's used as a weight" {
   half = each(0.45, 0.55)
   effect = Variable { ..yes_no("effect", ["cause"], []), table: [[half, half], [0.5, 0.5]] }
