@@ -143,9 +143,20 @@ fn Network.add(edit self, variable: Variable) fails InvalidVariable {
     fail InvalidVariable { name, flaw: :wrong_row_count(row_count, variable.table.size) }
   }
 
-  for parent in parents { @nodes[parent.position].children.push(@nodes.size) }
+  list_new_child(edit @nodes, parents)
   @positions[name] = @nodes.size
   @nodes.push(Node { variable, parents, log_table: log_table(variable) })
+}
+
+// Makes the node that will be added next a child of each of these parents.
+fn list_new_child(edit nodes: [Node], parents: [Parent]) {
+  claim every parent in parents { nodes[parent.position].children.has(nodes.size) }
+  claim every position, node in old nodes {
+    identical(nodes[position], Node { ..node, children: nodes[position].children })
+      and every child in node.children { nodes[position].children.has(child) }
+  }
+
+  for parent in parents { nodes[parent.position].children.push(nodes.size) }
 }
 
 fn log_table(variable: Variable) -> List<F64> {

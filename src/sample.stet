@@ -163,7 +163,6 @@ proof fn no_evidence_weighs_one(log_weight: F64, heaviest: F64) {
   claim if identical(log_weight, 0.0) and identical(heaviest, 0.0) {
     (log_weight - heaviest).exp() == 1.0
   } by {
-    prove identical(log_weight - heaviest, 0.0)
     prove 0.0.exp() == 1.0
   }
 }

@@ -213,6 +213,8 @@ pub proof fn extending_keeps_evidence(scenario: Scenario, states: [Size], state:
 
   if count > 0 {
     extending_keeps_evidence(scenario, states, state, count - 1)
+
+    // The new variable isn't a parent of an earlier one, so that one's row stays the same.
     only_parents_select_the_row(scenario.network.nodes[count - 1].parents, states, states + [state])
   }
 }
