@@ -120,21 +120,43 @@ A sample keeps its cases in memory, at 8 bytes for each variable. In bench/main.
 of 1,000 variables take 800 MB, and about 3 seconds by `weighted` or 15 by `gibbs`.
 
 ## What's proved
-These hold for every call that returns a sample, whatever the tables and the random numbers are.
+No proof says that a call finishes without a panic. Of networks and scenarios:
+- A network has just the variables that you gave it. Each of their rows has a chance for each state,
+  none of them negative, and adds up to 1 within the tolerance, give or take the rounding of floats.
+- A scenario is refused exactly when a name is unknown or a variable is given two different states.
+- The variables that are excused from their tables are exactly those that you forced, and the free
+  ones are exactly those that you didn't name.
+
+The rest hold for every call that returns a sample, whatever the tables and the random numbers are.
 The proofs take those numbers from a closure that reads an arbitrary list (proved.stet).
 - Every case has each value that was observed or forced.
 - In every case, each variable that wasn't forced has a state to which its table gives a positive
   chance, given its parents. For the case that a chain starts from, the observed variables' chances
   are checked on every call.
-- The variables that are excused from their tables are exactly those that you forced.
-- `gibbs` returns as many cases as you asked for, and a warning exactly when a variable that wasn't
-  forced has a zero in its table.
+- A weighted case's weight is the product of the observed values' chances in your tables, divided by
+  the heaviest case's. A forced or free variable's table adds nothing to it. The proof is of that
+  formula, worked out in logarithms. That its rounding is small is only tested.
+- The cases of `forward` and `gibbs` all have a weight of 1.
+- If you only force values, each method returns as many cases as you asked for, all of weight 1.
+- `gibbs` returns as many cases as you asked for. It and `trap_warning` give a warning exactly when
+  a variable that wasn't forced has a zero in its table, and the warning names just those variables.
+- An event only counts as settled if it holds in all possible cases or in none. The effective size
+  that it then gets is only tested.
 
 ## What's only tested
+- Each state is drawn by the right chance. On random networks with rare chances, each method's draws
+  are compared one by one with a plain model's, down to a chance of 10^-10. For `forward`, that's
+  without evidence.
 - Estimates come close to the exact chances, with observed and forced values. All three methods are
-  compared with a listing of every case, on random networks. Chains with a warning are left out.
-- A forced variable's table has no effect on the cases, and the same numbers give the same cases.
-- Effective sizes are between 1 and the number of cases, and a chain's matches how far its estimates
-  scatter.
-- A network keeps all of its variables, bad input is refused, and the warning names the right tables.
+  compared with a listing of every case, on random networks whose chances are mild or zero, and with
+  the exact chance of one rare fault. Chains with a warning are left out.
+- A forced variable's table has no effect on which cases are drawn, a rounded row acts as if it were
+  scaled, and the same numbers give the same cases.
+- An estimate is its cases' share of the weight, and its effective size is between 1 and the number
+  of cases.
+- On mild tables, estimates are within five standard errors, going by their effective sizes. On two
+  small networks where a chain moves among all of its cases, its size matches how far its estimates
+  scatter. That isn't so in general, and the examples under "Rare causes" are tests too.
+- Good networks are accepted. A cycle, a wrong number of rows or a bad random number is refused.
+- A chain follows each of its options.
 - Calls finish without a panic, and find cases when the evidence is possible and not too rare.
