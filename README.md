@@ -160,3 +160,4 @@ The proofs take those numbers from a closure that reads an arbitrary list (prove
 - Good networks are accepted. A cycle, a wrong number of rows or a bad random number is refused.
 - A chain follows each of its options.
 - Calls finish without a panic, and find cases when the evidence is possible and not too rare.
+- The example at the top proves and runs in a project that imports this one.

@@ -163,8 +163,15 @@ fn log_table(variable: Variable) -> List<F64> {
   proved require every row in variable.table { row.size == variable.states.size }
   claim are_logs_of(result, variable.table)
 
-  proof rows_are_evenly_spaced(variable.table, variable.states.size)
-  variable.table.flat_map(log_shares)
+  var logs = List<F64>()
+  for row, chances in variable.table {
+    // Each row's logarithms begin where the earlier rows' end.
+    invariant logs.size == row * variable.states.size and are_logs_of(logs, variable.table[..row])
+
+    logs.append(log_shares(chances))
+  }
+
+  logs
 }
 
 fn log_shares(chances: List<F64>) -> List<F64> {
@@ -241,14 +248,6 @@ pub spec fn are_logs_of(logs: [F64], table: [List<F64>]) -> Bool {
         and identical(saved, chance.ln() - chances.sum().ln())
     }
   }
-}
-
-proof fn rows_are_evenly_spaced(table: [List<F64>], width: Size) {
-  require every row in table { row.size == width }
-  claim table.flat_map(log_shares).size == table.size * width
-  claim are_logs_of(table.flat_map(log_shares), table)
-
-  if table.size > 0 { rows_are_evenly_spaced(table[..table.size - 1], width) }
 }
 
 pub spec fn row_of(parents: [Parent], states: [Size]) -> Int {
