@@ -5,7 +5,7 @@
 // each variable.
 
 import graph
-import ./variable { InvalidVariable, Tolerance, Variable }
+import ./variable { InvalidVariable, Tolerance, Variable, are_distinct }
 
 pub data Parent { position: Size, state_count: Size }
 
@@ -29,6 +29,9 @@ pub type Network {
 
   // Every variable can be found by its name.
   claim every node in @nodes { @positions.has(node.variable.name) }
+
+  // Different states have different names.
+  claim every node in @nodes { are_distinct(node.variable.states) }
 
   // A node's parents are the variables that the user named, in the same order.
   claim every node in @nodes { are_named(@nodes, node.parents, node.variable.parents) }
@@ -128,6 +131,7 @@ fn parents_first(variables: [Variable]) -> List<u32> fails InvalidVariable {
 
 fn Network.add(edit self, variable: Variable) fails InvalidVariable {
   proved require every row in variable.table { row.size == variable.states.size }
+  proved require are_distinct(variable.states)
 
   name = variable.name
   var parents = List<Parent>(), row_count = 1

@@ -57,6 +57,8 @@ pub fn Scenario.new(
   roles = List.filled(network.nodes.size, Role.free)
   var scenario = Scenario { network: Frozen.of(network), roles }
   for index, (variable, state) in forced {
+    // A conflict can only be with an earlier value in this list.
+    invariant scenario.cuts_exactly(forced[..index])
     invariant every role in scenario.roles { role is not :observed(_) }
     invariant every value in forced[..index] { scenario.fixes(value.0, value.1) }
 
@@ -73,7 +75,25 @@ internal fn Scenario.also_observing(take self, observed: [(Str, Str)]) -> Scenar
     every value in observed { result.fixes(value.0, value.1) }
   }
 
+  // Only the variables that are named change their roles.
+  claim if succeeds {
+    every position, role in (old self).roles {
+      result.roles[position] == role or is_named_in(observed, result.network.value, position)
+    }
+  }
+
+  claim if fails {
+    not are_known(observed, (old self).network.value)
+      or not agree(observed, observed)
+      or any value in observed { (old self).contradicts(value.0, value.1) }
+  }
+
   for index, (variable, state) in observed {
+    // So a conflict is with an earlier value in this list, or with one that was already fixed.
+    invariant @roles.size == (old self).roles.size and every position, role in (old self).roles {
+      @roles[position] == role or is_named_in(observed[..index], @network.value, position)
+    }
+
     invariant @only_observes_more_than(old self)
     invariant every value in observed[..index] { @fixes(value.0, value.1) }
 
@@ -113,6 +133,12 @@ pub spec fn Scenario.fixes(self, variable: Str, state: Str) -> Bool {
     :free => false
     :observed(fixed) | :forced(fixed) => fixed < states.size and states[fixed] == state
   }
+}
+
+// Whether a variable was observed in some other state, or forced into one.
+internal spec fn Scenario.contradicts(self, variable: Str, state: Str) -> Bool {
+  position = @network.positions.get(variable) else return false
+  @roles[position] is not :free and not @fixes(variable, state)
 }
 
 // Whether the forced variables are just those that these values name.

@@ -105,7 +105,7 @@ pub spec fn Variable.is_well_formed(self, tolerance: F64) -> Bool {
   }
 }
 
-spec fn are_distinct(names: [Text]) -> Bool {
+pub spec fn are_distinct(names: [Text]) -> Bool {
   every later in 0..names.size {
     every earlier in 0..later { names[earlier] != names[later] }
   }

@@ -53,7 +53,9 @@ pub fn weighted<E>(scenario: Scenario, attempts: Count, random: fn() -> F64 fail
   }
 
   var draws = List<Draw>(), states = List<Size>()
-  for _ in 0..attempts {
+  for tried in 0..attempts {
+    // Only evidence can rule out an attempt.
+    invariant draws.size <= tried and (scenario.has_evidence() or draws.size == tried)
     invariant every draw in draws {
       identical(draw.log_weight, scenario.log_evidence(draw.states, draw.states.size))
     }
