@@ -94,6 +94,7 @@ internal fn Scenario.also_observing(take self, observed: [(Str, Str)]) -> Scenar
       @roles[position] == role or is_named_in(observed[..index], @network.value, position)
     }
 
+    // Observing never undoes what was forced or observed before.
     invariant @only_observes_more_than(old self)
     invariant every value in observed[..index] { @fixes(value.0, value.1) }
 
