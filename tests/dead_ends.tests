@@ -1,9 +1,9 @@
 // Chains whose search for a start meets dead ends, in networks that are too large to list.
 
-import random
+import random { Rng }
 
-import causes { ChainOptions, Network, Sample, Scenario, Variable, forward, gibbs }
-import ./model { Problem }
+import causes { Case, ChainOptions, Sample, forward, gibbs }
+import ./model { Problem, has_all }
 import ./networks { yes_no }
 
 // A machine works out the parity of two bits, and then again with a part that's wrong if it has a
@@ -52,4 +52,94 @@ test "a machine's fault doesn't trap a chain in a flood that has nothing to do w
   problem.add_machine("pump", 0.001, is_faulty: true)
 
   expect short_chain(problem, each(0..10)).estimate("flood", "yes").chance == 0.0
+}
+
+// The rest tries random networks of many parts, whose evidence is read off a case that's known to
+// be possible.
+
+data Cause { name: Text, is_present: Bool }
+
+// In the known case, a cause is present by its own chance if `is_typical`, and otherwise half of
+// the time.
+fn Problem.add_cause(edit self, edit rng: Rng, name: Str, chance: F64, is_typical: Bool) -> Cause {
+  @variables.push(yes_no(name, [], [chance]))
+  Cause { name, is_present: rng.chance(if is_typical { chance } else { 0.5 }) }
+}
+
+// Observes whether an odd number of the causes are present. That rules out none of their states
+// until all but one are chosen, so several such checks make dead ends.
+fn Problem.add_check(edit self, name: Str, causes: [Cause]) {
+  chances = List.filled_by(2.pow(causes.size), row => F64(u64(row).count_ones() % 2))
+  @variables.push(yes_no(name, causes.map(cause => cause.name), chances))
+  @observed.push((name, ["no", "yes"][causes.count(cause => cause.is_present) % 2]))
+}
+
+// Adds four causes, and three checks on some of those and the `common` ones.
+fn Problem.add_part(
+  edit self,
+  edit rng: Rng,
+  name: Str,
+  chances: [F64],
+  is_typical: Bool,
+  common: [Cause] = [],
+) {
+  causes = List.filled_by(4, n => {
+    @add_cause(edit rng, "{name} cause {n}", chances[rng.below(chances.size)], is_typical)
+  })
+
+  for n in 0..3 {
+    @add_check("{name} check {n}", rng.sample(causes + common, rng.between(3, 4)))
+  }
+}
+
+const any_chances = [1e-9, 0.001, 0.5, 0.999]
+
+test "a chain starts in a network of many small parts, however rare its evidence" (seed: u32) {
+  var rng = random.new(seed), problem = Problem { variables: [] }
+  for n in 0..40 {
+    problem.add_part(edit rng, "part {n}", any_chances, is_typical: false)
+  }
+
+  rng.shuffle(edit problem.variables)
+
+  expect problem.is_possible(short_chain(problem, seed).cases[0])
+}
+
+test "a chain starts from common evidence, however many rare causes it has to leave out" (
+  seed: u32,
+) {
+  var rng = random.new(seed), problem = Problem { variables: [] }
+  common = [problem.add_cause(edit rng, "power cut", 1e-9, is_typical: true)]
+
+  // Only this part's three checks are in doubt, so about an eighth of all cases have the evidence.
+  problem.add_part(edit rng, "even", [0.5], is_typical: true, common)
+  for n in 0..40 {
+    problem.add_part(edit rng, "part {n}", [1e-9], is_typical: true, common)
+  }
+
+  rng.shuffle(edit problem.variables)
+
+  expect problem.is_possible(short_chain(problem, seed).cases[0])
+}
+
+test "a chain isn't trapped in a rare cause that no evidence bears on" (seed: u32) {
+  var rng = random.new(seed), problem = Problem { variables: [] }
+  for n in 0..3 {
+    problem.add_part(edit rng, "part {n}", any_chances, is_typical: false)
+  }
+
+  floods = List.filled_by(10, n => "flood {n}")
+  for flood in floods {
+    problem.variables += [yes_no(flood, [], [1e-12]), yes_no("{flood} damp", [flood], [0.0, 1.0])]
+  }
+
+  rng.shuffle(edit problem.variables)
+  case = short_chain(problem, seed).cases[0]
+  expect floods.all(flood => case.state(flood) == "no")
+}
+
+// The whole case's chance may be too small for a float, so this looks at each table by itself.
+fn Problem.is_possible(self, case: Case) -> Bool {
+  world = @world_of(case)
+  has_all(world, @observed) and @variables.all(variable => @entry(variable, world) > 0.0)
 }
