@@ -36,6 +36,9 @@
   returned, but its weight rounds to 0.
 - If the observed and forced values settle an event by themselves, its effective size in a chain is
   the number of cases, and not 1. That's when it names only given values, or contradicts one.
+- A chain's start is drawn by the tables where it can be. After a dead end, the variables that may
+  have led to it can give their states equal chances, so a chain may start with a rare cause that
+  the evidence didn't need.
 - A chain's start isn't one of its cases. Even with no burn-in, the first comes after a sweep.
 - Only an exact zero triggers the warning. A tiny chance that slows a chain gives none, and may not
   show in an effective size either.

@@ -67,7 +67,7 @@ to reach some possible cases, and its estimates can be wrong however long it run
 | `burn_in` | 1,000 | Sweeps that are thrown away at first. A sweep redraws each free variable once. |
 | `sweeps_per_case` | 1 | Sweeps for each case that's kept. |
 | `start` | `[]` | States to begin in, as in `[("fan", "broken")]`. A search finds the rest. |
-| `start_attempts` | 1,000 | Dead ends after which that search gives up. |
+| `start_attempts` | 1,000 | Dead ends after which that search gives up. A network of many parts may need a few for each. |
 
 ## Reading a sample
 | Call | What it gives |
@@ -159,5 +159,7 @@ The proofs take those numbers from a closure that reads an arbitrary list (prove
   scatter. That isn't so in general, and the examples under "Rare causes" are tests too.
 - Good networks are accepted. A cycle, a wrong number of rows or a bad random number is refused.
 - A chain follows each of its options.
-- Calls finish without a panic, and find cases when the evidence is possible and not too rare.
+- Calls finish without a panic, and find cases when the evidence is possible and not too rare. A
+  chain also starts from rare evidence in a network of many small parts. Where a hundred or more
+  variables are all tangled together by zeros, it may need a `start` from you.
 - The example at the top proves and runs in a project that imports this one.

@@ -21,35 +21,57 @@ type Candidates {
   is_open: List<List<Bool>>,
   // Each variable that the latest choice narrowed, with what was open before.
   undo_log: List<(Size, List<Bool>)> = [],
+  // What has struck states out since this attempt began, oldest first.
+  reasons: List<Reason> = [],
 }
+
+// The table at one position struck out a state of the variable at another, or at the same one.
+data Reason { variable: Size, table: Size }
+
+// How an attempt chooses a variable's state. It only takes the same state again if that's open and
+// the parents select the same row, and otherwise draws one by the table.
+type Pick = by_table | evenly | again(row: Size, state: Size)
+
+// One attempt in this many forgets the others.
+const fresh_period = 4
 
 pub fn find<E>(scenario: Scenario, attempts: Count, random: fn() -> F64 fails E) -> List<Size> {
   claim if succeeds { scenario.allows(result) }
 
   nodes = scenario.network.nodes
   var candidates = Candidates(scenario)
-  if not candidates.narrow(scenario, List.filled_by(nodes.size, position => Size(position))) {
-    fail ImpossibleValues {}
-  }
+  positions = List.filled_by(nodes.size, position => Size(position))
+  if candidates.narrow(scenario, positions) is not none { fail ImpossibleValues {} }
 
-  // The first attempt follows the tables, so that the chain starts somewhere likely. If later ones
-  // did too, they would keep making the same likely choices that led nowhere.
-  for tried in 0..attempts {
-    if attempt(scenario, copy candidates, random, is_uniform: tried > 0) is some(states) {
-      return states
+  // No choice is to blame for what's been struck out so far.
+  candidates.reasons.clear()
+
+  // The first attempt follows the tables, so that the chain starts somewhere likely. Most later
+  // ones only change what led to the last dead end, or else every part of a large network would
+  // have to come out right at once. Those changes can stray from likely cases, so common evidence
+  // is left to the fresh attempts, which each succeed at least as often as a forward draw.
+  var picks = List.filled(nodes.size, Pick.by_table)
+  for tried in 1..=attempts {
+    found = if tried % fresh_period == 0 {
+      var fresh_picks = List.filled(nodes.size, Pick.by_table)
+      attempt(scenario, copy candidates, edit fresh_picks, random)
+    } else {
+      attempt(scenario, copy candidates, edit picks, random)
     }
+
+    if found is some(states) { return states }
   }
 
   fail NoCaseFound { attempts }
 }
 
 // Draws each variable from its open states. Returns none at a dead end, which can only happen where
-// two variables are linked by more than one path.
+// two variables are linked by more than one path. `picks` then says how to try again.
 fn attempt<E>(
   scenario: Scenario,
   take candidates: Candidates,
+  edit picks: [Pick],
   random: fn() -> F64 fails E,
-  is_uniform: Bool,
 ) -> List<Size>? {
   claim if succeeds and result is some(found) { scenario.allows(found) }
 
@@ -60,9 +82,20 @@ fn attempt<E>(
       :observed(observed) if node.chances(states)[observed] > 0.0 => observed
       :observed(_) => panic("parents that rule out an observed value were struck out")
       :free => {
-        weights =
-          node.chances(states).map(chance => if is_uniform and chance > 0.0 { 1.0 } else { chance })
-        try candidates.choose_open(scenario, position, weights, random)
+        row = node.row(states)
+        if picks[position] is :again(last_row, _) and last_row != row {
+          picks[position] = :by_table
+        }
+
+        chances = node.chances(states)
+        chosen = candidates.choose_open(scenario, position, chances, picks[position], random) else {
+          // By their tables, these would keep making the same likely choices that led nowhere.
+          for suspect in candidates.suspects(scenario, position) { picks[suspect] = :evenly }
+          return none
+        }
+
+        picks[position] = :again(row, chosen)
+        chosen
       }
     }
 
@@ -89,17 +122,23 @@ fn Candidates.choose_open<E>(
   edit self,
   scenario: Scenario,
   position: Size,
-  weights: [F64],
+  chances: [F64],
+  pick: Pick,
   random: fn() -> F64 fails E,
 ) -> Size? {
-  claim if succeeds and result is some(state) { state < weights.size and weights[state] > 0.0 }
+  claim if succeeds and result is some(state) { state < chances.size and chances[state] > 0.0 }
 
-  var untried = List.filled_by(weights.size, state => {
-    if @is_open[position][state] { weights[state] } else { 0.0 }
+  var untried = List.filled_by(chances.size, state => {
+    weight = if pick is :evenly and chances[state] > 0.0 { 1.0 } else { chances[state] }
+    if @is_open[position][state] { weight } else { 0.0 }
   })
 
   while untried.any(weight => weight > 0.0) {
-    chosen = choose(untried, random())
+    chosen = match pick {
+      :again(_, state) if untried[state] > 0.0 => state
+      :again(_, _) | :by_table | :evenly => choose(untried, random())
+    }
+
     if @settle(scenario, position, chosen) { return chosen }
     untried[chosen] = 0.0
   }
@@ -108,14 +147,25 @@ fn Candidates.choose_open<E>(
 }
 
 // Strikes out a variable's other states, and all that follows from that. If some variable would
-// have no state left, this changes nothing and returns false.
+// have no state left, this reopens them, notes the reason and returns false.
 fn Candidates.settle(edit self, scenario: Scenario, position: Size, chosen: Size) -> Bool {
   @undo_log.clear()
   @keep_only(position, List.filled_by(@is_open[position].size, state => state == chosen))
-  if @narrow(scenario, scenario.network.nodes[position].children) { return true }
+  table = @narrow(scenario, scenario.network.nodes[position].children) else return true
 
+  @reasons.push(Reason { variable: position, table })
   for (narrowed, was_open) in reverse @undo_log { @is_open[narrowed] = was_open }
   false
+}
+
+// Returns the earlier variables that may have left this one with no state to settle on.
+fn Candidates.suspects(self, scenario: Scenario, position: Size) -> Set<Size> {
+  var involved = Set.of([position])
+  for reason in reverse @reasons {
+    if involved.has(reason.variable) { involved.extend(members_of(scenario, reason.table)) }
+  }
+
+  involved.filter(other => other < position)
 }
 
 fn Candidates.keep_only(edit self, position: Size, take is_kept: List<Bool>) {
@@ -123,20 +173,21 @@ fn Candidates.keep_only(edit self, position: Size, take is_kept: List<Bool>) {
 }
 
 // Strikes out what the tables at these positions rule out, and all that follows from that.
-// Returns false if a variable has no state left.
-fn Candidates.narrow(edit self, scenario: Scenario, positions: [Size]) -> Bool {
+// If a table has no positive entry left, this stops and returns its position.
+fn Candidates.narrow(edit self, scenario: Scenario, positions: [Size]) -> Size? {
   nodes = scenario.network.nodes
   var pending = Set.of(positions)
   while not pending.is_empty() {
     var changed = Set<Size>()
     for position in pending {
       if not scenario.uses_table(position) { continue }
-      members = nodes[position].parents.map(parent => parent.position) + [position]
+      members = members_of(scenario, position)
       for index, is_supported in @supported_states(nodes[position], members) {
-        if not is_supported.has(true) { return false }
+        if not is_supported.has(true) { return position }
         member = members[index]
         if is_supported != @is_open[member] {
           @keep_only(member, is_supported)
+          @reasons.push(Reason { variable: member, table: position })
           changed.add(member)
         }
       }
@@ -146,11 +197,16 @@ fn Candidates.narrow(edit self, scenario: Scenario, positions: [Size]) -> Bool {
     for position in changed { pending.extend(nodes[position].children) }
   }
 
-  true
+  none
 }
 
-// `members` are a node's parents and then the node itself. For each of them, this returns the
-// states that appear in some positive entry of the node's table whose states are all open.
+// A table's members are its variable's parents, and then the variable itself.
+fn members_of(scenario: Scenario, position: Size) -> List<Size> {
+  scenario.network.nodes[position].parents.map(parent => parent.position) + [position]
+}
+
+// For each member, this returns the states that appear in some positive entry of the node's table
+// whose states are all open.
 fn Candidates.supported_states(self, node: Node, members: [Size]) -> List<List<Bool>> {
   var supported = members.map(member => List.filled(@is_open[member].size, false))
   var entry = List.filled(members.size, 0)

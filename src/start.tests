@@ -76,7 +76,7 @@ test "evidence is followed back through several tables to show that it's impossi
   expect find(scenario, 1, () => 0.5) fails ImpossibleValues {}
 }
 
-test "after a dead end, each later attempt gives rare states an even chance" {
+test "after a dead end, the choices that led to it give rare states an even chance" {
   expect find(hidden_fault(), 1, () => 0.6) fails NoCaseFound { attempts: 1 }
   expect find(hidden_fault(), 2, () => 0.6) == [1, 1, 0, 1, 1]
 
@@ -88,4 +88,14 @@ test "after a dead end, each later attempt gives rare states an even chance" {
 test "the search gives up on three coins that all have to differ" {
   var rng = generator.new(1)
   expect find(three_different_coins(), 20, () => rng.float()) fails NoCaseFound { attempts: 20 }
+}
+
+test "after a dead end, other choices are kept unless their parents changed" {
+  scenario = hidden_fault([yes_no("coin", [], [0.5]), yes_no("leak", ["fault"], [1e-9, 0.9])])
+  expect scenario.network.nodes.first_items(4).map(node => node.variable.name)
+    == ["fault", "coin", "leak", "a"]
+
+  // The first attempt takes five numbers, and the second would change the coin if it drew it.
+  var numbers = Numbers { left: List.filled(5, 0.4) + List.filled(5, 0.6) }
+  expect find(scenario, 2, () => numbers.next())[..3] == [1, 0, 1]
 }

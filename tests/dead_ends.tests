@@ -36,6 +36,22 @@ test "a chain starts from evidence that a third of all cases have" {
   expect short_chain(problem, each(0..10)).cases[0].state("old fault") == "no"
 }
 
+test "a chain starts from common evidence that rules out a long list of rare causes" {
+  var problem = Problem { variables: [yes_no("0 or before", [], [0.5])] }
+  for n in 1..=40 {
+    problem.variables += [
+      yes_no("{n}", [], [1e-9]),
+      yes_no("{n} or before", ["{n}", "{n - 1} or before"], [0.0, 1.0, 1.0, 1.0]),
+    ]
+  }
+
+  // Any of them would give the machine its fault.
+  fault_index = problem.variables.size
+  problem.add_machine("pump", 0.0, is_faulty: false)
+  problem.variables[fault_index] = yes_no("pump fault", ["40 or before"], [0.0, 1.0])
+  expect short_chain(problem, each(0..10)).cases[0].state("pump fault") == "no"
+}
+
 test "a chain starts when twenty machines each have a rare fault" {
   var problem = Problem { variables: [] }
   for n in 0..20 { problem.add_machine("{n}", 0.001, is_faulty: true) }

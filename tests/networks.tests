@@ -34,15 +34,16 @@ pub fn many_sensors() -> Scenario {
 const differs = [0.0, 1.0, 1.0, 0.0]
 
 // Without the rare fault, two coins have to differ and also match. A search only finds that out
-// after a later choice, so it reaches a dead end.
-pub fn hidden_fault() -> Scenario {
-  network = Network([
-    yes_no("fault", [], [1e-9]),
-    yes_no("a", [], [0.5]),
-    yes_no("b", [], [0.5]),
-    yes_no("differ", ["a", "b"], differs),
-    yes_no("match", ["fault", "a", "b"], [1.0, 0.0, 0.0, 1.0, 1.0, 1.0, 1.0, 1.0]),
-  ])
+// after a later choice, so it reaches a dead end. `others` come between the fault and the coins.
+pub fn hidden_fault(others: [Variable] = []) -> Scenario {
+  network = Network(
+    [yes_no("fault", [], [1e-9])] + others + [
+      yes_no("a", [], [0.5]),
+      yes_no("b", [], [0.5]),
+      yes_no("differ", ["a", "b"], differs),
+      yes_no("match", ["fault", "a", "b"], [1.0, 0.0, 0.0, 1.0, 1.0, 1.0, 1.0, 1.0]),
+    ]
+  )
 
   Scenario(network, observed: [("differ", "yes"), ("match", "yes")])
 }
