@@ -9,30 +9,51 @@ const level_count = 200
 const day_count = 365
 const max_ratio = 10
 
-// A stock's level on each day of a year, which moves by at most one from the day before.
-fn stock_levels() -> List<Variable> {
+// How a level can change in a day. Each puts the zeros elsewhere in the table, so that one choice
+// rules out few or many states, for a few days or for all of them.
+type Motion = wanders | wears | cycles | jumps
+
+fn Motion.weight(self, before: Int, after: Int) -> F64 {
+  match self {
+    :wanders => if (after - before).abs() <= 1 { 1.0 } else { 0.0 }
+    :wears => if after >= before { 0.3.powi(after - before) } else { 0.0 }
+    :cycles => if (after - before).floor_mod(level_count) <= 1 { 1.0 } else { 0.0 }
+    :jumps => if after != before { 1.0 } else { 0.0 }
+  }
+}
+
+fn daily_levels(motion: Motion) -> List<Variable> {
   states = List.filled_by(level_count, level => "{level}")
   table = List.filled_by(level_count, before => {
-    weights =
-      List.filled_by(level_count, after => if (after - before).abs() <= 1 { 1.0 } else { 0.0 })
+    weights = List.filled_by(level_count, after => motion.weight(before, after))
     weights.map(weight => weight / weights.sum())
   })
 
-  first = Variable { name: "day 0", states, table: [table[level_count / 2]] }
+  first = Variable { name: "day 0", states, table: [table[0]] }
   [first] + List.filled_by(day_count, day => {
     Variable { name: "day {day + 1}", states, parents: ["day {day}"], table }
   })
 }
 
-fn main() -> u8 {
-  variables = stock_levels()
+fn starts_quickly(motion: Motion, observed: [(Str, Str)]) -> Bool {
+  variables = daily_levels(motion)
   began = Clock.monotonic()
-  scenario = Scenario(Network(variables), observed: [("day 365", "100")])
+  scenario = Scenario(Network(variables), observed)
   built = Clock.monotonic()
 
   var rng = random.new(1)
   _ = gibbs(scenario, 1, () => rng.float(), ChainOptions { burn_in: 0 })
   (building, starting) = (built - began, Clock.monotonic() - built)
-  Console.print("built in {building}, and started in {starting}")
-  if starting <= building * max_ratio { 0 } else { 1 }
+  Console.print("{motion}, given {observed}: built in {building}, and started in {starting}")
+  starting <= building * max_ratio
+}
+
+fn main() -> u8 {
+  var slow_count = 0
+  for motion in Motion.all {
+    if not starts_quickly(motion, []) { slow_count += 1 }
+    if not starts_quickly(motion, [("day 365", "100")]) { slow_count += 1 }
+  }
+
+  if slow_count == 0 { 0 } else { 1 }
 }
