@@ -19,6 +19,8 @@ pub ImpossibleValues is Shown {
 type Candidates {
   // For each state of each variable, whether it hasn't been struck out.
   is_open: List<List<Bool>>,
+  // For each table, member and state, where `find_support` last stopped.
+  bookmarks: List<List<List<Size>>>,
   // Each variable that the latest choice narrowed, with what was open before.
   undo_log: List<(Size, List<Bool>)> = [],
   // What has struck states out since this attempt began, oldest first.
@@ -113,7 +115,11 @@ fn Candidates.new(scenario: Scenario) -> Candidates {
     is_open.push(List.filled_by(node.variable.states.size, state => role.admits(state)))
   }
 
-  Candidates { is_open }
+  bookmarks = List.filled_by(is_open.size, position => {
+    members_of(scenario, position).map(member => List.filled(is_open[member].size, Size(0)))
+  })
+
+  Candidates { is_open, bookmarks }
 }
 
 // Draws from a variable's open states until one of them can be settled on. Returns none if none
@@ -182,9 +188,9 @@ fn Candidates.narrow(edit self, scenario: Scenario, positions: [Size]) -> Size? 
     for position in pending {
       if not scenario.uses_table(position) { continue }
       members = members_of(scenario, position)
-      for index, is_supported in @supported_states(nodes[position], members) {
+      for index, member in members {
+        is_supported = @supported_states(nodes[position], members, index)
         if not is_supported.has(true) { return position }
-        member = members[index]
         if is_supported != @is_open[member] {
           @keep_only(member, is_supported)
           @reasons.push(Reason { variable: member, table: position })
@@ -205,28 +211,64 @@ fn members_of(scenario: Scenario, position: Size) -> List<Size> {
   scenario.network.nodes[position].parents.map(parent => parent.position) + [position]
 }
 
-// For each member, this returns the states that appear in some positive entry of the node's table
-// whose states are all open.
-fn Candidates.supported_states(self, node: Node, members: [Size]) -> List<List<Bool>> {
-  var supported = members.map(member => List.filled(@is_open[member].size, false))
-  var entry = List.filled(members.size, 0)
-  for chances in node.variable.table {
-    for chance in chances {
-      if chance > 0.0 and @are_open(members, entry) {
-        for index, state in entry { supported[index][state] = true }
-      }
+// Returns the states of one member that appear in some positive entry of the node's table whose
+// states are all open. Such an entry is the state's support.
+fn Candidates.supported_states(edit self, node: Node, members: [Size], index: Size) -> List<Bool> {
+  position = members[members.size - 1]
+  var stride = 1
+  for later in members[index + 1..] { stride *= @is_open[later].size }
 
-      // Move on to the next entry's states, like an odometer.
-      for index in reverse 0..entry.size {
-        entry[index] = (entry[index] + 1) % supported[index].size
-        if entry[index] != 0 { break }
-      }
+  var is_supported = copy @is_open[members[index]]
+  for state in 0..is_supported.size {
+    if not is_supported[state] { continue }
+    entries = Entries { state, state_count: is_supported.size, stride }
+    match @find_support(node, members, entries, @bookmarks[position][index][state]) {
+      some(found) => @bookmarks[position][index][state] = found
+      none => is_supported[state] = false
     }
   }
 
-  supported
+  is_supported
 }
 
-fn Candidates.are_open(self, members: [Size], states: [Int]) -> Bool {
-  every index, member in members { @is_open[member][states[index]] }
+// The entries of a table in which one member has `state`. A table's entries are numbered row by
+// row, and that member's state changes after every `stride` of them.
+data Entries { state: Size, state_count: Size, stride: Size }
+
+// Returns the number in the whole table of the nth of these entries.
+fn Entries.number(self, nth: Size) -> Size {
+  (nth / @stride * @state_count + @state) * @stride + nth % @stride
+}
+
+// Returns which of the entries is a support. A table may be looked at again after every choice, and
+// the last support usually still is one. So this goes once around from there, since reading the
+// whole table each time would take minutes where variables have hundreds of states.
+fn Candidates.find_support(
+  self,
+  node: Node,
+  members: [Size],
+  entries: Entries,
+  bookmark: Size,
+) -> Size? {
+  count = node.log_table.size / entries.state_count
+  var nth = bookmark
+  for _ in 0..count {
+    entry = entries.number(nth)
+    if node.log_table[entry].is_finite() and @are_open(members, entry) { return nth }
+    nth = if nth + 1 < count { nth + 1 } else { 0 }
+  }
+
+  none
+}
+
+// Whether every member's state in an entry is open. The last member's state changes fastest.
+fn Candidates.are_open(self, members: [Size], entry: Size) -> Bool {
+  var rest = entry
+  for member in reverse members {
+    is_open = @is_open[member]
+    if not is_open[rest % is_open.size] { return false }
+    rest /= is_open.size
+  }
+
+  true
 }
