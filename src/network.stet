@@ -210,6 +210,7 @@ pub fn Node.row(self, states: [Size]) -> Size {
 // Returns the chance of each of the variable's states, given the states of its parents.
 pub fn Node.chances(self, states: [Size]) -> [F64] {
   from self
+  claim @variable.table.get(row_of(@parents, states)) is some(row) and identical(result, row[..])
   claim every state, chance in result { (chance > 0.0) == @allows(states, state) }
 
   @variable.table[@row(states)]
