@@ -1,12 +1,19 @@
 # Notes
 
 ## Open questions
+- **Should a chain redraw more than one variable at a time?** SPEC.md says one, so for now a cause
+  with many unobserved effects can be stuck for a whole run, with no zero, tiny chance or warning.
+  An effect whose chance is 0.5 then gets 0.9 or 0.1, with a large effective size. Drawing the
+  variables with no evidence below them straight from their tables would cure that example.
 - **Should a weighted estimate have an effective size of its own?** For now every event gets Kish's,
-  which can be over ten times too hopeful for a rare fault. See "Rare causes" in README.md.
-- **Should tiny chances trigger a warning too?** SPEC.md only names zeros, so for now they don't. But
-  they can hold a chain for a whole run, and "enough cases" in rule 4 can then be more than anyone
-  could draw. A chance under about 10^-16 is finer than the random numbers, so it may never be
-  drawn, and rule 4 isn't met where the answer depends on drawing it.
+  which can be over ten times too hopeful for a rare fault. For README.md's sensor it's about
+  7,600 and the scatter says 575, while a size from the event's own weighted variance would be 545.
+  Neither can see a cause that was never drawn.
+- **Should tiny chances trigger a warning too?** SPEC.md only names zeros, so for now they don't.
+  But they can hold a chain for a whole run, and "enough cases" in rule 4 can then be more than
+  anyone could draw. A chance under about 10^-16 is finer than the random numbers, so it may never
+  be drawn, and rule 4 isn't met where the answer depends on drawing it. A zero that was worked out
+  as 1 - 0.7 - 0.3 is such a chance, so it traps a chain with no warning.
 - **What does forward sampling do with evidence?** SPEC.md says that every case agrees with the
   evidence, so for now it throws away each draw that doesn't.
 - **Do the zeros in a forced variable's table trigger the warning?** For now they don't, since that

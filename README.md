@@ -55,7 +55,7 @@ that reads from a list might, so does the call.
 |-|-|-|
 | `forward(scenario, attempts, random)` | Draws whole cases, and keeps those that agree with the evidence. | There's no evidence, or it's common. |
 | `weighted(scenario, attempts, random)` | Fills in the evidence, and weights each case by how likely it makes that. Impossible cases are left out. | The evidence is rare, but its causes aren't. |
-| `gibbs(scenario, count, random, options)` | Makes each case from the last, by redrawing one variable at a time given its neighbors. | There's a lot of evidence, or its cause is rare, but rare causes don't compete to explain it. |
+| `gibbs(scenario, count, random, options)` | Makes each case from the last, by redrawing one variable at a time given its neighbors. | There's a lot of evidence, or its cause is rare. But rare causes don't compete to explain it, and no unknown cause has many unobserved effects. |
 
 `gibbs` returns a warning beside its sample if a table in use has a zero. A chain may then be unable
 to reach some possible cases, and its estimates can be wrong however long it runs.
@@ -77,12 +77,12 @@ to reach some possible cases, and its estimates can be wrong however long it run
 | `sample.estimate_joint([(variable, state), …])` | The estimate that all of these hold together. |
 | `sample.cases` | The cases. Each has `state(variable)`, and a `weight` that's 1 for the heaviest. |
 
-For `forward` and `weighted`, the effective size is Kish's, (Σw)² / Σw². It says how even the weights
-are, and is the same for every event. For `gibbs` it comes from the autocorrelation of the event that
-you ask about. If that never changed, it's 1, since the chain may be stuck, unless the observed and
-forced values settle the event.
+For `forward` and `weighted`, the effective size is Kish's, (Σw)² / Σw². It says how even the
+weights are, and is the same for every event. For `gibbs` it comes from the autocorrelation of the
+event that you ask about. If that never changed, it's 1, since the chain may be stuck, unless the
+observed and forced values settle the event.
 
-## Rare causes
+## When an estimate misleads
 A small effective size is a reason for doubt, but a large one doesn't show that an estimate is good.
 When causes are rare, don't work out an error bar from the one that `weighted` or `gibbs` gives.
 
@@ -95,13 +95,19 @@ the cause.
 **A chain can stay with one explanation, with no warning.** Say that faults f and g each have a
 chance of 0.00001, and either would explain four symptoms that you observe. An outage has a chance
 of 0.8 with f and 0.1 without, so its exact chance is 0.45. A typical chain of 10,000 cases never
-leaves f. It says 0.80 with an effective size of about 9,500, since the outage itself keeps changing.
-Other random numbers usually give the same answer. `weighted` usually draws neither fault, and says
-0.10 with an effective size of 10,000.
+leaves f. It says 0.80 with an effective size of about 9,500, since the outage itself keeps
+changing. Other random numbers usually give the same answer. `weighted` usually draws neither fault,
+and says 0.10 with an effective size of 10,000.
 
-To look for that, `start` a chain from each cause that you suspect, and see whether they agree. Here
-they say 0.80 and 0.10. Ask about the causes too, since one that never changed has an effective size
-of 1. Neither check can show that nothing was missed.
+**A chain can be stuck even if nothing is rare.** Say that half of your customers are parents, and
+each of 20 habits has a chance of 0.9 for a parent and 0.1 for anyone else. With no evidence, a
+habit's exact chance is 0.5. But the habits and their cause hold each other in place, so a typical
+chain of 10,000 cases says 0.9 or 0.1, with an effective size of over 7,000 and no warning.
+`forward` and `weighted` get this right.
+
+To look for a stuck chain, `start` one from each cause that you suspect, and see whether they agree.
+For f and g they say 0.80 and 0.10. Ask about the causes too, since one that never changed has an
+effective size of 1. Neither check can show that nothing was missed.
 
 A chance under about 10^-16 is finer than the random numbers, and may never be drawn at all.
 
@@ -117,10 +123,12 @@ A chance under about 10^-16 is finer than the random numbers, and may never be d
 
 ## Size and speed
 A sample keeps its cases in memory, at 8 bytes for each variable. In bench/main.stet, 100,000 cases
-of 1,000 variables take 800 MB, and about 3 seconds by `weighted` or 15 by `gibbs`.
+of 1,000 variables take 800 MB, and about 3 seconds by `weighted` or 15 by `gibbs`. Each estimate
+reads every case, so `estimate_each` takes about 6 seconds for 10,000 states and 100,000 cases.
 
 ## What's proved
-No proof says that a call finishes without a panic. Of networks and scenarios:
+No proof says that a call finishes without a panic, that it finds a case, that a chain moves or that
+an estimate is right. Those are only tested. Of networks and scenarios:
 - A network has just the variables that you gave it. Each of their rows has a chance for each state,
   none of them negative, and adds up to 1 within the tolerance, give or take the rounding of floats.
 - A scenario is refused exactly when a name is unknown or a variable is given two different states.
@@ -148,18 +156,21 @@ The proofs take those numbers from a closure that reads an arbitrary list (prove
   are compared one by one with a plain model's, down to a chance of 10^-10. For `forward`, that's
   without evidence.
 - Estimates come close to the exact chances, with observed and forced values. All three methods are
-  compared with a listing of every case, on random networks whose chances are mild or zero, and with
-  the exact chance of one rare fault. Chains with a warning are left out.
-- A forced variable's table has no effect on which cases are drawn, a rounded row acts as if it were
-  scaled, and the same numbers give the same cases.
+  compared with a listing of every case, on random networks of up to five variables whose chances
+  are mild or zero, and with the exact chance of one rare fault. Chains with a warning are left out.
+- On those random networks, estimates are within five standard errors, going by their effective
+  sizes. On two small networks where a chain moves among all of its cases, its size matches how far
+  its estimates scatter. That isn't so in general, and the examples under "When an estimate
+  misleads" are tests too.
 - An estimate is its cases' share of the weight, and its effective size is between 1 and the number
   of cases.
-- On mild tables, estimates are within five standard errors, going by their effective sizes. On two
-  small networks where a chain moves among all of its cases, its size matches how far its estimates
-  scatter. That isn't so in general, and the examples under "Rare causes" are tests too.
+- A forced variable's table has no effect on which cases are drawn, a rounded row acts as if it were
+  scaled, and the same numbers give the same cases.
 - Good networks are accepted. A cycle, a wrong number of rows or a bad random number is refused.
-- A chain follows each of its options.
+- A chain follows each of its options, and only gives `ImpossibleValues` when no case is possible.
+- Finding a chain's start takes at most ten times as long as building the network, for a year of
+  daily variables with 200 states each.
 - Calls finish without a panic, and find cases when the evidence is possible and not too rare. A
-  chain also starts from rare evidence in a network of many small parts. Where a hundred or more
-  variables are all tangled together by zeros, it may need a `start` from you.
+  chain also starts from rare evidence in a network of many small parts. Where dozens of variables
+  are all tangled together by zeros, it may need a `start` from you.
 - The example at the top proves and runs in a project that imports this one.

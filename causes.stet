@@ -64,8 +64,9 @@ pub fn weighted<E>(scenario: Scenario, attempts: Count, random: fn() -> F64 fail
 
 // Draws a chain of `count` cases, making each from the last by redrawing one variable at a time
 // given its neighbors. This suits rare evidence, but zeros in the tables can trap it, so it also
-// returns a warning if there are any. Tiny chances can hold it in place for a whole run too, and
-// that gives no warning and may not show in an effective size.
+// returns a warning if there are any. Tiny chances, or a cause with many unobserved effects, can
+// hold it in place for a whole run too. That gives no warning, and may not show in an effective
+// size.
 pub fn gibbs<E>(
   scenario: Scenario,
   count: Count,

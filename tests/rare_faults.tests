@@ -1,5 +1,6 @@
-// What estimates and effective sizes do and don't tell you when faults are rare. These are the
-// examples under "Rare causes" in README.md, so if an answer changes, that has to change too.
+// What estimates and effective sizes do and don't tell you when faults are rare, or a cause has
+// many effects. These are the examples under "When an estimate misleads" in README.md, so if an
+// answer changes, that has to change too.
 
 import random
 
@@ -103,4 +104,33 @@ test "a chance that's finer than the random numbers may never be drawn" {
   scenario = Scenario(Network([yes_no("fault", [], [1e-20])]))
   number = each(0.0, 1.0.nextafter(0.0))
   expect forward(scenario, 1, () => number).cases[0].state("fault") == "no"
+}
+
+// Nothing is rare here. Half of all customers are parents, and each habit's exact chance is 0.5.
+fn twenty_habits() -> Scenario {
+  habits = List.filled_by(20, n => yes_no("habit {n}", ["parent"], [0.1, 0.9]))
+  Scenario(Network([yes_no("parent", [], [0.5])] + habits))
+}
+
+test "many effects can hold a common cause in place, with no warning and a large effective size" {
+  var rng = random.new(1), misleading = 0
+  for _ in 0..10 {
+    (sample, warning) = gibbs(twenty_habits(), count, () => rng.float())
+    expect warning is none
+    habit = sample.estimate("habit 0", "yes")
+    if (habit.chance - 0.5).abs() > 0.38 and habit.effective_size > 7_000.0 {
+      misleading += 1
+      expect sample.estimate("parent", "yes").effective_size == 1.0
+    }
+  }
+
+  expect misleading > 5
+}
+
+test "whole cases aren't held in place by many effects" {
+  var rng = random.new(1)
+  by_forward = forward(twenty_habits(), count, () => rng.float())
+  by_weight = weighted(twenty_habits(), count, () => rng.float())
+  expect by_forward.estimate("habit 0", "yes").chance.is_near(0.5, 0.02)
+  expect by_weight.estimate("habit 0", "yes").chance.is_near(0.5, 0.02)
 }
