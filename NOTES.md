@@ -14,19 +14,14 @@
   anyone could draw. A chance under about 10^-16 is finer than the random numbers, so it may never
   be drawn, and rule 4 isn't met where the answer depends on drawing it. A zero that was worked out
   as 1 - 0.7 - 0.3 is such a chance, so it traps a chain with no warning.
-- **What does forward sampling do with evidence?** SPEC.md says that every case agrees with the
-  evidence, so for now it throws away each draw that doesn't.
-- **Do the zeros in a forced variable's table trigger the warning?** For now they don't, since that
-  table is never used. A zero in any other table does, even in a row that can't be reached.
-- **Can a variable be forced into a state that its table rules out?** For now it can. "Positive
-  probability" is read as positive once the forced variables are cut from their parents.
 
 ## Rules that must always hold
 1. Every case that I get has the values that I observed and the values that I forced.
 2. I never get a case that my tables rule out.
 3. Forcing a variable tells me nothing about its causes, while observing it does.
 4. With enough cases, all three methods come close to the chances that my tables imply, unless I
-   was warned of a trap.
+   was warned of a trap. The limit is that a chance under about 10^-16 is finer than the random
+   numbers, and may never be drawn.
 5. If a table in use has a zero, I can't get Gibbs cases without also getting the warning.
 6. The effective number of samples is never more than the number of cases, and it falls when a few
    cases carry most of the weight, or when the event that I ask about holds and fails in long
@@ -35,6 +30,10 @@
 
 ## Other rules
 - A variable that's both forced into a state and observed in it counts as forced.
+- A variable can be forced into a state that its table rules out. "Positive probability" means
+  positive once the forced variables are cut from their parents.
+- A forced variable's table gives no warning. A zero in any other table does, even in a row that
+  can't be reached.
 - A row that's within the tolerance is used as if it had been scaled to add up to exactly 1.
 - Names are compared exactly, so "Yes" isn't "yes".
 - A case prints its variables with parents before children, which may not be the order they were
