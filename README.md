@@ -100,10 +100,11 @@ changing. Other random numbers usually give the same answer. `weighted` usually 
 and says 0.10 with an effective size of 10,000.
 
 **A chain can be stuck even if nothing is rare.** Say that half of your customers are parents, and
-each of 20 habits has a chance of 0.9 for a parent and 0.1 for anyone else. With no evidence, a
-habit's exact chance is 0.5. But the habits and their cause hold each other in place, so a typical
-chain of 10,000 cases says 0.9 or 0.1, with an effective size of over 7,000 and no warning.
-`forward` and `weighted` get this right.
+each of 20 habits has a chance of 0.9 for a parent and 0.1 for anyone else. You observe a weak clue
+to each habit, with a chance of 0.55 if it's there and 0.45 if not, and only the first ten say yes.
+The first habit's exact chance is 0.52. But the habits and their cause hold each other in place, so
+a typical chain of 10,000 cases says 0.92 or 0.12, with an effective size of over 7,000 and no
+warning. `forward` would seldom draw that evidence, but `weighted` gets this right.
 
 To look for a stuck chain, `start` one from each cause that you suspect, and see whether they agree.
 For f and g they say 0.80 and 0.10. Ask about the causes too, since one that never changed has an

@@ -22,6 +22,18 @@ fn Problem.add_machine(edit self, name: Str, fault_chance: F64, is_faulty: Bool)
   @observed.push(("{name} recheck", if is_faulty { "no" } else { "yes" }))
 }
 
+// Damp comes with a flood and never without, so a chain that starts in a flood stays there. The
+// observed smell says nothing about either, but makes the chain redraw each given the other.
+fn Problem.add_flood(edit self, name: Str, chance: F64) {
+  @variables += [
+    yes_no(name, [], [chance]),
+    yes_no("{name} damp", [name], [0.0, 1.0]),
+    yes_no("{name} smell", ["{name} damp"], [0.5, 0.5]),
+  ]
+
+  @observed.push(("{name} smell", "yes"))
+}
+
 fn short_chain(problem: Problem, seed: Int) -> Sample {
   var rng = random.new(seed)
   gibbs(problem.scenario(), 1, () => rng.float(), ChainOptions { burn_in: 0 }).0
@@ -61,10 +73,8 @@ test "a chain starts when twenty machines each have a rare fault" {
 }
 
 test "a machine's fault doesn't trap a chain in a flood that has nothing to do with it" {
-  var problem = Problem {
-    variables: [yes_no("flood", [], [1e-6]), yes_no("damp", ["flood"], [0.0, 1.0])],
-  }
-
+  var problem = Problem { variables: [] }
+  problem.add_flood("flood", 1e-6)
   problem.add_machine("pump", 0.001, is_faulty: true)
 
   expect short_chain(problem, each(0..10)).estimate("flood", "yes").chance == 0.0
@@ -145,9 +155,7 @@ test "a chain isn't trapped in a rare cause that no evidence bears on" (seed: u3
   }
 
   floods = List.filled_by(10, n => "flood {n}")
-  for flood in floods {
-    problem.variables += [yes_no(flood, [], [1e-12]), yes_no("{flood} damp", [flood], [0.0, 1.0])]
-  }
+  for flood in floods { problem.add_flood(flood, 1e-12) }
 
   rng.shuffle(edit problem.variables)
   case = short_chain(problem, seed).cases[0]

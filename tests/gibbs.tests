@@ -1,7 +1,8 @@
 import random
 
 import causes {
-  ChainOptions, Conflict, Estimate, ImpossibleValues, Network, NoCaseFound, Scenario, gibbs,
+  ChainOptions, Conflict, Estimate, ImpossibleValues, Network, NoCaseFound, Scenario, Variable,
+  gibbs,
 }
 import ./networks { hidden_fault, lawn, many_sensors, three_different_coins, yes_no }
 
@@ -15,25 +16,32 @@ test "a chain finds the textbook's chance of rain, and warns of the lawn's zero"
     == "single-variable redraws may get trapped by the zeros in these tables: wet"
 }
 
+// The observed bell says nothing about the echo, so the coin's exact chance is 0.5. It's there so
+// that both lead to evidence, and have to be redrawn given each other.
+fn coin_and_echo(echo_chances: [F64]) -> List<Variable> {
+  [
+    yes_no("coin", [], [0.5]),
+    yes_no("echo", ["coin"], echo_chances),
+    yes_no("bell", ["echo"], [0.5, 0.5]),
+  ]
+}
+
+const rung = ("bell", "yes")
+
 test "a trapped chain stays where it started, and is worth one case" {
   var rng = random.new(1)
-  network = Network([yes_no("coin", [], [0.5]), yes_no("echo", ["coin"], [0.0, 1.0])])
+  scenario = Scenario(Network(coin_and_echo([0.0, 1.0])), observed: [rung])
   side = each("no", "yes")
   (sample, warning) =
-    gibbs(Scenario(network), 100, () => rng.float(), ChainOptions { start: [("echo", side)] })
+    gibbs(scenario, 100, () => rng.float(), ChainOptions { start: [("echo", side)] })
   expect sample.estimate("coin", side) == Estimate { chance: 1.0, effective_size: 1.0 }
   expect (try warning).variables == ["echo"]
 }
 
 test "joining a given value to a trapped one doesn't hide that the chain is stuck" {
-  network = Network([
-    yes_no("coin", [], [0.5]),
-    yes_no("echo", ["coin"], [0.0, 1.0]),
-    yes_no("lamp", [], [0.5]),
-  ])
-
+  network = Network(coin_and_echo([0.0, 1.0]) + [yes_no("lamp", [], [0.5])])
   lit = ("lamp", "yes")
-  scenario = each(Scenario(network, observed: [lit]), Scenario(network, forced: [lit]))
+  scenario = each(Scenario(network, [rung, lit]), Scenario(network, [rung], forced: [lit]))
   (sample, _) = gibbs(scenario, 100, () => 0.5)
   expect sample.estimate_joint([lit, ("coin", each("no", "yes"))]).effective_size == 1.0
 }
@@ -42,7 +50,7 @@ test "a sticky chain's effective size matches how far its estimates scatter" {
   (size, exact) = each((1, 0.5), (2, 0.485))
   values = [("coin", "yes"), ("echo", "yes")]
   var rng = random.new(1), squared_error = 0.0, promised = 0.0
-  scenario = Scenario(Network([yes_no("coin", [], [0.5]), yes_no("echo", ["coin"], [0.03, 0.97])]))
+  scenario = Scenario(Network(coin_and_echo([0.03, 0.97])), observed: [rung])
   for _ in 0..200 {
     (sample, warning) = gibbs(scenario, 1_000, () => rng.float(), ChainOptions { burn_in: 0 })
     estimate = sample.estimate_joint(values[..size])
@@ -81,20 +89,22 @@ test "a variable with thousands of children is still redrawn by the right chance
   expect sample.estimate("fault", "yes").chance.is_near(0.8, 0.05)
 }
 
-fn lawn_chain(count: Int, options: ChainOptions) -> List<Text> {
+fn printed_chain(scenario: Scenario, count: Int, options: ChainOptions) -> List<Text> {
   var rng = random.new(1)
-  (sample, _) = gibbs(Scenario(lawn()), count, () => rng.float(), options)
+  (sample, _) = gibbs(scenario, count, () => rng.float(), options)
   sample.cases.map(case => "{case}")
 }
 
 test "burn-in and thinning leave out sweeps of the same chain" {
-  every_sweep = lawn_chain(65, ChainOptions { burn_in: 0 })
-  thinned = lawn_chain(20, ChainOptions { burn_in: 5, sweeps_per_case: 3 })
+  scenario = each(Scenario(lawn()), Scenario(lawn(), observed: [("wet", "yes")]))
+  every_sweep = printed_chain(scenario, 65, ChainOptions { burn_in: 0 })
+  thinned = printed_chain(scenario, 20, ChainOptions { burn_in: 5, sweeps_per_case: 3 })
   expect thinned == List.filled_by(20, index => every_sweep[7 + 3 * index])
 }
 
 test "a chain is free to leave its start" {
-  cases = lawn_chain(100, ChainOptions { burn_in: 0, start: [("cloudy", "yes")] })
+  scenario = each(Scenario(lawn()), Scenario(lawn(), observed: [("wet", "yes")]))
+  cases = printed_chain(scenario, 100, ChainOptions { burn_in: 0, start: [("cloudy", "yes")] })
   expect cases.any(case => case.starts_with("cloudy=no"))
 }
 

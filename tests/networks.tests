@@ -31,6 +31,12 @@ pub fn many_sensors() -> Scenario {
   Scenario(Network(sensors + [yes_no("fault", [], [0.5])]), observed)
 }
 
+// Half of all customers are parents, who are far likelier to have each of twenty habits.
+pub fn customers() -> List<Variable> {
+  habits = List.filled_by(20, n => yes_no("habit {n}", ["parent"], [0.1, 0.9]))
+  [yes_no("parent", [], [0.5])] + habits
+}
+
 const differs = [0.0, 1.0, 1.0, 0.0]
 
 // Without the rare fault, two coins have to differ and also match. A search only finds that out

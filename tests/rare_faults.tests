@@ -7,7 +7,7 @@ import random
 import causes {
   ChainOptions, Estimate, Network, Sample, Scenario, Variable, forward, gibbs, weighted,
 }
-import ./networks { yes_no }
+import ./networks { customers, yes_no }
 
 const count = 10_000
 
@@ -106,19 +106,29 @@ test "a chance that's finer than the random numbers may never be drawn" {
   expect forward(scenario, 1, () => number).cases[0].state("fault") == "no"
 }
 
-// Nothing is rare here. Half of all customers are parents, and each habit's exact chance is 0.5.
-fn twenty_habits() -> Scenario {
-  habits = List.filled_by(20, n => yes_no("habit {n}", ["parent"], [0.1, 0.9]))
-  Scenario(Network([yes_no("parent", [], [0.5])] + habits))
+// Nothing is rare here. Each habit has a weak clue that's observed. Ten clues are for their habits
+// and ten against, so they cancel out for the parent.
+fn habits_with_clues() -> Scenario {
+  var variables = customers(), observed = List<(Str, Str)>()
+  clues = List.filled_by(20, n => "clue {n}")
+  for n, clue in clues {
+    variables.push(yes_no(clue, ["habit {n}"], [0.45, 0.55]))
+    observed.push((clue, if n < 10 { "yes" } else { "no" }))
+  }
+
+  Scenario(Network(variables), observed)
 }
+
+// Given its clue, the first habit's chance is 11/12 for a parent and 11/92 for anyone else.
+const habit_chance = (11.0 / 12.0 + 11.0 / 92.0) / 2.0
 
 test "many effects can hold a common cause in place, with no warning and a large effective size" {
   var rng = random.new(1), misleading = 0
   for _ in 0..10 {
-    (sample, warning) = gibbs(twenty_habits(), count, () => rng.float())
+    (sample, warning) = gibbs(habits_with_clues(), count, () => rng.float())
     expect warning is none
     habit = sample.estimate("habit 0", "yes")
-    if (habit.chance - 0.5).abs() > 0.38 and habit.effective_size > 7_000.0 {
+    if (habit.chance - habit_chance).abs() > 0.38 and habit.effective_size > 7_000.0 {
       misleading += 1
       expect sample.estimate("parent", "yes").effective_size == 1.0
     }
@@ -129,8 +139,12 @@ test "many effects can hold a common cause in place, with no warning and a large
 
 test "whole cases aren't held in place by many effects" {
   var rng = random.new(1)
-  by_forward = forward(twenty_habits(), count, () => rng.float())
-  by_weight = weighted(twenty_habits(), count, () => rng.float())
+  unseen = Scenario(Network(customers()))
+  by_forward = forward(unseen, count, () => rng.float())
+  by_weight = weighted(unseen, count, () => rng.float())
   expect by_forward.estimate("habit 0", "yes").chance.is_near(0.5, 0.02)
   expect by_weight.estimate("habit 0", "yes").chance.is_near(0.5, 0.02)
+
+  with_clues = weighted(habits_with_clues(), count, () => rng.float())
+  expect with_clues.estimate("habit 0", "yes").chance.is_near(habit_chance, 0.02)
 }
