@@ -95,7 +95,9 @@ test "weighted sampling does too, and weights a case by the evidence's chance" (
   }
 }
 
-test "a chain redraws each free variable by its chances given all the others" (seed: u32) {
+test "a chain draws loose variables by their tables, and other free ones given the rest" (
+  seed: u32,
+) {
   var rng = random.new(seed), numbers = Numbers { left: [] }
   problem = rare_problem(edit rng)
   possible = problem.posterior()
@@ -106,7 +108,12 @@ test "a chain redraws each free variable by its chances given all the others" (s
   var world = copy start, worlds = List<World>()
   for _ in 0..count {
     for variable in free {
-      chances = problem.given_the_rest(variable, world)
+      chances = if problem.is_loose(variable) {
+        problem.row(variable, world)
+      } else {
+        problem.given_the_rest(variable, world)
+      }
+
       world[variable.name] = steer(edit numbers, edit rng, variable, chances)
     }
 

@@ -1,9 +1,9 @@
 // Chains with loose variables, which are free and lead to nothing that's observed.
 
-import random
+import random { Rng }
 
-import causes { ChainOptions, gibbs }
-import ./model { Problem, borrowed }
+import causes { ChainOptions, Variable, gibbs }
+import ./model { Problem, borrowed, has_all, random_problem }
 import ./networks { customers, yes_no }
 
 fn all_twenty(name: Str) -> List<(Text, Text)> {
@@ -51,4 +51,52 @@ test "habits that only reach the evidence through forced coupons don't hold a ch
 
   problem = Problem { variables, observed: all_twenty("visit"), forced: all_twenty("coupon") }
   expect_habits(problem, each(0..20), [0.5, 0.5, 0.41])
+}
+
+// Returns a child that has its parent's state, unless by the chance `noise` it takes any state.
+fn echo_of(parent: Variable, name: Str, noise: F64) -> Variable {
+  size = parent.states.size
+  table = List.filled_by(size, state => {
+    var row = List.filled(size, noise / F64(size))
+    row[state] += 1.0 - noise
+    row
+  })
+
+  Variable { name, states: parent.states, parents: [parent.name], table }
+}
+
+// Adds echoes, and echoes of those. Some lead to new evidence, but only through a forced variable.
+fn Problem.add_echoes(edit self, edit rng: Rng) {
+  for n in 0..12 {
+    parent = @variables[rng.below(@variables.size)]
+    echo = echo_of(parent, "echo {n}", [0.0, 1e-9, 0.01][rng.below(3)])
+    @variables.push(echo)
+    if rng.chance(0.3) {
+      cut = echo_of(echo, "cut {n}", 0.01)
+      seen = echo_of(cut, "seen {n}", 0.01)
+      @forced.push((cut.name, cut.states[0]))
+      @observed.push((seen.name, seen.states[0]))
+      @variables += [cut, seen]
+    }
+  }
+
+  rng.shuffle(edit @variables)
+}
+
+test "adding variables that lead to no evidence never holds a chain in place" {
+  var rng = random.new(each(0..50))
+  problem = random_problem(edit rng, has_zeros: false)
+  var larger = copy problem
+  larger.add_echoes(edit rng)
+
+  (sample, _) = gibbs(larger.scenario(), 10_000, () => rng.float())
+  posterior = problem.posterior()
+  for variable in problem.variables {
+    for state in variable.states {
+      exact = posterior
+        .filter(((world, _)) => has_all(world, [(variable.name, state)]))
+        .sum(((_, chance)) => chance)
+      expect sample.estimate(variable.name, state).chance.is_near(exact, 0.03)
+    }
+  }
 }

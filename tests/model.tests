@@ -94,13 +94,27 @@ pub fn Problem.entry(self, variable: Variable, world: World) -> F64 {
   @row(variable, world)[column else panic("the variable has a state")]
 }
 
-// Returns the chance of each of a variable's states, given all the rest of a world.
+// Returns the chance of each of a variable's states, given all the rest of a world, as if the loose
+// variables weren't there.
 pub fn Problem.given_the_rest(self, variable: Variable, world: World) -> List<F64> {
+  rest = Problem { ..self, variables: @variables.filter(other => not @is_loose(other)) }
   shares(variable.states.map(state => {
     var changed = copy world
     changed[variable.name] = state
-    @chance_of(changed)
+    rest.chance_of(changed)
   }))
+}
+
+// Whether a variable is free, and no observed one can be reached from it by going from parent to
+// child without entering a forced one.
+pub fn Problem.is_loose(self, variable: Variable) -> Bool {
+  state_in(@forced, variable) is none and not @reaches_evidence(variable)
+}
+
+fn Problem.reaches_evidence(self, variable: Variable) -> Bool {
+  children = @variables.filter(other => other.parents.has(variable.name))
+  state_in(@observed, variable) is not none
+    or children.any(child => state_in(@forced, child) is none and @reaches_evidence(child))
 }
 
 pub fn state_in(values: [(Text, Text)], variable: Variable) -> Text? {
