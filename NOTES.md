@@ -1,10 +1,6 @@
 # Notes
 
 ## Open questions
-- **Should a chain redraw more than one variable at a time?** SPEC.md says one, so for now a cause
-  with many unobserved effects can be stuck for a whole run, with no zero, tiny chance or warning.
-  An effect whose chance is 0.5 then gets 0.9 or 0.1, with a large effective size. Drawing the
-  variables with no evidence below them straight from their tables would cure that example.
 - **Should a weighted estimate have an effective size of its own?** For now every event gets Kish's,
   which can be over ten times too hopeful for a rare fault. For README.md's sensor it's about
   7,600 and the scatter says 575, while a size from the event's own weighted variance would be 545.
@@ -27,6 +23,8 @@
    cases carry most of the weight, or when the event that I ask about holds and fails in long
    stretches of a chain.
 7. The same tables, evidence and random numbers give me the same cases.
+8. Adding variables that I don't observe, and that lead to nothing that I observe, never holds a
+   chain in place.
 
 ## Other rules
 - A variable that's both forced into a state and observed in it counts as forced.
@@ -46,5 +44,7 @@
   have led to it can give their states equal chances, so a chain may start with a rare cause that
   the evidence didn't need.
 - A chain's start isn't one of its cases. Even with no burn-in, the first comes after a sweep.
+- A loose variable that's named in `start` stays loose. Its state there has to be possible, and
+  limits where the others can begin, but the first sweep draws it afresh.
 - Only an exact zero triggers the warning. A tiny chance that slows a chain gives none, and may not
   show in an effective size either.

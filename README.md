@@ -55,7 +55,13 @@ that reads from a list might, so does the call.
 |-|-|-|
 | `forward(scenario, attempts, random)` | Draws whole cases, and keeps those that agree with the evidence. | There's no evidence, or it's common. |
 | `weighted(scenario, attempts, random)` | Fills in the evidence, and weights each case by how likely it makes that. Impossible cases are left out. | The evidence is rare, but its causes aren't. |
-| `gibbs(scenario, count, random, options)` | Makes each case from the last, by redrawing one variable at a time given its neighbors. | There's a lot of evidence, or its cause is rare. But rare causes don't compete to explain it, and no unknown cause has many unobserved effects. |
+| `gibbs(scenario, count, random, options)` | Makes each case from the last, by redrawing one variable at a time given its neighbors. | There's a lot of evidence, or its cause is rare. But rare causes don't compete to explain it, and no unknown cause has many unobserved effects that lead to evidence. |
+
+A variable is *free* if you neither observed nor forced it. It's also *loose* if no observed variable
+can be reached from it by going from parent to child, without entering a forced variable. In each
+case of a chain, a loose variable is drawn afresh by its table, given its parents in that case. The
+other free variables are redrawn as if the loose ones weren't there, so those never hold a chain in
+place.
 
 `gibbs` returns a warning beside its sample if a table in use has a zero. A chain may then be unable
 to reach some possible cases, and its estimates can be wrong however long it runs.
@@ -104,7 +110,8 @@ each of 20 habits has a chance of 0.9 for a parent and 0.1 for anyone else. You 
 to each habit, with a chance of 0.55 if it's there and 0.45 if not, and only the first ten say yes.
 The first habit's exact chance is 0.52. But the habits and their cause hold each other in place, so
 a typical chain of 10,000 cases says 0.92 or 0.12, with an effective size of over 7,000 and no
-warning. `forward` would seldom draw that evidence, but `weighted` gets this right.
+warning. `forward` would seldom draw that evidence, but `weighted` gets this right. Without the
+clues the habits are loose, and a chain gets them right too.
 
 To look for a stuck chain, `start` one from each cause that you suspect, and see whether they agree.
 For f and g they say 0.80 and 0.10. Ask about the causes too, since one that never changed has an
@@ -149,6 +156,8 @@ The proofs take those numbers from a closure that reads an arbitrary list (prove
 - If you only force values, each method returns as many cases as you asked for, all of weight 1.
 - `gibbs` returns as many cases as you asked for. It and `trap_warning` give a warning exactly when
   a variable that wasn't forced has a zero in its table, and the warning names just those variables.
+- The variables that a chain finds to be loose are exactly the free ones whose children are all
+  loose or forced. That it then draws them by the right chances is only tested.
 - An event only counts as settled if it holds in all possible cases or in none. The effective size
   that it then gets is only tested.
 
@@ -159,6 +168,8 @@ The proofs take those numbers from a closure that reads an arbitrary list (prove
 - Estimates come close to the exact chances, with observed and forced values. All three methods are
   compared with a listing of every case, on random networks of up to five variables whose chances
   are mild or zero, and with the exact chance of one rare fault. Chains with a warning are left out.
+- A chain's estimates stay close when a dozen tightly tied loose variables are added to such a
+  network without zeros.
 - On those random networks, estimates are within five standard errors, going by their effective
   sizes. On two small networks where a chain moves among all of its cases, its size matches how far
   its estimates scatter. That isn't so in general, and the examples under "When an estimate

@@ -63,8 +63,11 @@ pub fn weighted<E>(scenario: Scenario, attempts: Count, random: fn() -> F64 fail
 }
 
 // Draws a chain of `count` cases, making each from the last by redrawing one variable at a time
-// given its neighbors. This suits rare evidence, but zeros in the tables can trap it, so it also
-// returns a warning if there are any. Tiny chances, or a cause with many unobserved effects, can
+// given its neighbors. A free variable that leads to nothing observed, except through a forced one,
+// is instead drawn afresh by its table, and the others are redrawn as if it weren't there.
+//
+// This suits rare evidence, but zeros in the tables can trap it, so it also returns a warning if
+// there are any. Tiny chances, or a cause with many unobserved effects that lead to evidence, can
 // hold it in place for a whole run too. That gives no warning, and may not show in an effective
 // size.
 pub fn gibbs<E>(

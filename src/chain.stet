@@ -1,4 +1,7 @@
 // Gibbs sampling, which redraws one variable at a time given its neighbors.
+//
+// A loose variable leads to no evidence, so it says nothing about its parents, but counting it as
+// their neighbor could hold them in place. So they ignore it, and it's drawn afresh by its table.
 
 import ./choice { choose }
 import ./network { Node, only_parents_select_the_row }
@@ -55,25 +58,40 @@ pub fn run<E>(
   claim if succeeds { result.is_unweighted() }
 
   var states = start.find(scenario.also_observing(options.start), options.start_attempts, random)
-  for _ in 0..options.burn_in { sweep(scenario, edit states, random) }
+  is_loose = scenario.find_loose()
+  for _ in 0..options.burn_in { sweep(scenario, is_loose, edit states, random) }
 
   var draws = List<Draw>()
   for _ in 0..count {
-    for _ in 0..options.sweeps_per_case { sweep(scenario, edit states, random) }
+    for _ in 0..options.sweeps_per_case { sweep(scenario, is_loose, edit states, random) }
     draws.push(Draw { states })
   }
 
   Sample(scenario, draws, is_chain: true)
 }
 
-fn sweep<E>(scenario: Scenario, edit states: [Size], random: fn() -> F64 fails E) {
-  proved require scenario.allows(states)
+fn sweep<E>(
+  scenario: Scenario,
+  is_loose: [Bool],
+  edit states: [Size],
+  random: fn() -> F64 fails E,
+) {
+  proved require scenario.marks_the_loose(is_loose), scenario.allows(states)
   claim if succeeds { scenario.allows(states) }
 
   var weights = List<F64>()
   for position, role in scenario.roles {
-    if role is :free {
-      redraw(scenario, edit states, position, random(), edit weights)
+    invariant is_possible_midway(scenario, is_loose, states, position)
+
+    if is_loose[position] {
+      spec before = states
+
+      // Its parents come earlier, so they already have the states that this sweep leaves them in.
+      states[position] = choose(scenario.network.nodes[position].chances(states), random())
+      proof only_parents_select_the_row(scenario.network.nodes[position].parents, before, states)
+      proof only_neighbors_matter(scenario, is_loose, before, states, position)
+    } else if role is :free {
+      redraw(scenario, is_loose, edit states, position, random(), edit weights)
     }
   }
 }
@@ -81,13 +99,15 @@ fn sweep<E>(scenario: Scenario, edit states: [Size], random: fn() -> F64 fails E
 // `weights` is only working space, which saves an allocation for each variable.
 fn redraw(
   scenario: Scenario,
+  is_loose: [Bool],
   edit states: [Size],
   position: Size,
   number: F64,
   edit weights: List<F64>,
 ) {
-  proved require scenario.allows(states), scenario.roles.get(position) == :free
-  claim if succeeds { scenario.allows(states) }
+  proved require is_possible_midway(scenario, is_loose, states, position)
+  proved require scenario.roles.get(position) == :free
+  claim if succeeds { is_possible_midway(scenario, is_loose, states, position + 1) }
 
   weights.clear()
   var heaviest = -F64.infinity()
@@ -95,12 +115,12 @@ fn redraw(
     invariant weights.size == state and states.size == (old states).size
     invariant every tried, weight in weights {
       if weight.is_finite() {
-        is_possible_around(scenario, changed(old states, position, tried), position)
+        is_possible_around(scenario, is_loose, changed(old states, position, tried), position)
       }
     }
 
     states[position] = state
-    log_weight = log_chance_around(scenario, states, position) else -F64.infinity()
+    log_weight = log_chance_around(scenario, is_loose, states, position) else -F64.infinity()
     heaviest = max(heaviest, log_weight)
     weights.push(log_weight)
   }
@@ -112,18 +132,20 @@ fn redraw(
 
   states[position] = choose(weights, number)
   prove states == changed(old states, position, states[position])
-  proof only_neighbors_matter(scenario, old states, states, position)
+  proof only_neighbors_matter(scenario, is_loose, old states, states, position)
 }
 
 // Returns the logarithm of the part of a case's chance that depends on one variable, which comes
-// from its own table and its children's. Returns none if that part is zero.
-fn log_chance_around(scenario: Scenario, states: [Size], position: Size) -> F64? {
-  claim (result is not none) == is_possible_around(scenario, states, position)
+// from its own table and those of its children that aren't loose. Returns none if that's zero.
+fn log_chance_around(scenario: Scenario, is_loose: [Bool], states: [Size], position: Size) -> F64? {
+  claim (result is not none) == is_possible_around(scenario, is_loose, states, position)
 
   nodes = scenario.network.nodes
   var total = try nodes[position].log_chance(states, states[position])
   for child in nodes[position].children {
-    if scenario.uses_table(child) { total += try nodes[child].log_chance(states, states[child]) }
+    if scenario.uses_table(child) and not is_loose[child] {
+      total += try nodes[child].log_chance(states, states[child])
+    }
   }
 
   total
@@ -158,11 +180,33 @@ spec fn changed(states: [Size], position: Int, state: Size) -> [Size] {
   }
 }
 
-// Whether a variable's own table and its children's tables allow a case.
-spec fn is_possible_around(scenario: Scenario, states: [Size], position: Int) -> Bool {
+// Whether a case is possible once a sweep has passed `done` variables. The loose ones that are
+// still to come are excused, since their parents may have changed.
+spec fn is_possible_midway(
+  scenario: Scenario,
+  is_loose: [Bool],
+  states: [Size],
+  done: Int,
+) -> Bool {
+  states.size == scenario.roles.size
+    and is_loose.size == states.size
+    and every position, state in states {
+      (position >= done and is_loose[position]) or scenario.allows_at(states, position, state)
+    }
+}
+
+// Whether a variable's own table and those of its children that aren't loose allow a case.
+spec fn is_possible_around(
+  scenario: Scenario,
+  is_loose: [Bool],
+  states: [Size],
+  position: Int,
+) -> Bool {
   nodes = scenario.network.nodes
   table_allows(nodes, states, position) and every child in nodes[position].children {
-    scenario.roles.get(child) is some(:forced(_)) or table_allows(nodes, states, child)
+    scenario.roles.get(child) is some(:forced(_))
+      or is_loose.get(child) == true
+      or table_allows(nodes, states, child)
   }
 }
 
@@ -170,15 +214,28 @@ spec fn table_allows(nodes: [Node], states: [Size], position: Int) -> Bool {
   0 <= position < min(nodes.size, states.size) and nodes[position].allows(states, states[position])
 }
 
-// A change to one free variable can only be ruled out by its own table or a child's.
-proof fn only_neighbors_matter(scenario: Scenario, before: [Size], after: [Size], position: Size) {
-  require scenario.allows(before), scenario.roles.get(position) == :free
+// A change to one free variable can only be ruled out by its own table or a child's, and a loose
+// variable's children are all forced or still to come.
+proof fn only_neighbors_matter(
+  scenario: Scenario,
+  is_loose: [Bool],
+  before: [Size],
+  after: [Size],
+  position: Size,
+) {
+  require is_possible_midway(scenario, is_loose, before, position)
+  require scenario.roles.get(position) == :free
   require after.size == before.size,
     every other in 0..after.size { other == position or after[other] == before[other] }
-  require is_possible_around(scenario, after, position)
-  claim scenario.allows(after)
+  require is_possible_around(scenario, is_loose, after, position)
+    or (scenario.marks_the_loose(is_loose)
+      and is_loose[position]
+      and table_allows(scenario.network.nodes, after, position))
+  claim is_possible_midway(scenario, is_loose, after, position + 1)
 
-  prove every other, state in after { scenario.allows_at(after, other, state) } by {
+  prove every other, state in after {
+    (other > position and is_loose[other]) or scenario.allows_at(after, other, state)
+  } by {
     only_parents_select_the_row(scenario.network.nodes[other].parents, before, after)
   }
 }

@@ -117,6 +117,34 @@ fn Scenario.fix(edit self, variable: Str, state: Str, is_forced: Bool)
 
 internal fn Scenario.uses_table(self, position: Size) -> Bool { @roles[position] is not :forced(_) }
 
+// Says of each variable whether it's loose, which means that it's free, and that no observed
+// variable can be reached from it by going from parent to child without entering a forced one.
+internal fn Scenario.find_loose(self) -> List<Bool> {
+  claim @marks_the_loose(result)
+
+  var is_loose = @roles.map(role => role is :free)
+  for position, node in reverse @network.nodes {
+    // Children come after their parents, so each variable's mark is final once it's reached.
+    invariant is_loose.size == @roles.size and every other, role in @roles {
+      is_loose[other] == (role is :free and not @has_tied_child(is_loose, other, position))
+    }
+
+    if @uses_table(position) and not is_loose[position] {
+      spec before = is_loose
+      for index, parent in node.parents {
+        invariant is_loose.size == before.size and every other, was_loose in before {
+          is_loose[other]
+            == (was_loose and every done in node.parents[..index] { done.position != other })
+        }
+
+        is_loose[parent.position] = false
+      }
+    }
+  }
+
+  is_loose
+}
+
 pub fn Role.admits(self, state: Size) -> Bool {
   match self {
     :free => true
@@ -174,6 +202,28 @@ pub spec fn agree(values: [(Str, Str)], others: [(Str, Str)]) -> Bool {
 
 pub spec fn Scenario.has_evidence(self) -> Bool {
   any role in @roles { role is :observed(_) }
+}
+
+// Whether the marked variables are just the free ones whose children are all marked or forced.
+internal spec fn Scenario.marks_the_loose(self, is_loose: [Bool]) -> Bool {
+  is_loose.size == @roles.size and every position, role in @roles {
+    is_loose[position] == (role is :free and not @has_tied_child(is_loose, position, 0))
+  }
+}
+
+// Whether a variable has a child, at `first` or later, that's neither marked nor forced.
+internal spec fn Scenario.has_tied_child(
+  self,
+  is_loose: [Bool],
+  position: Int,
+  first: Int,
+) -> Bool {
+  any child, node in @network.nodes {
+    child >= first
+      and is_loose.get(child) == false
+      and @roles[child] is not :forced(_)
+      and any parent in node.parents { parent.position == position }
+  }
 }
 
 // Whether a whole case has the observed and forced values, and a positive probability.
