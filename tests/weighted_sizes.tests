@@ -1,6 +1,9 @@
 // The effective size of each weighted estimate.
 
+import random
+
 import causes { Estimate, Network, Sample, Scenario, forward, weighted }
+import ./model { Problem, borrowed, has_all, random_problem }
 import ./networks { Numbers, yes_no }
 
 const tripped = [("sensor", "yes")]
@@ -58,4 +61,73 @@ test "if the cases on one side weigh next to nothing, both sides get Kish's size
   sample = ten_cases(Scenario(sensor(false_alarm), observed: tripped), fault_count: 5)
   expect sample.estimate("fault", "yes") == Estimate { chance: 1.0, effective_size: 5.0 }
   expect sample.estimate("fault", "no").effective_size == 5.0
+}
+
+test "a size doesn't promise much less scatter than there is, whatever the fault and its sensor" {
+  var rng = random.new(each(0..12))
+  fault = 10.0.pow(-2.5 * rng.float()) / 2.0
+  false_alarm = 10.0.pow(-2.0 * rng.float()) / 2.0
+  exact = fault * 0.9 / (fault * 0.9 + (1.0 - fault) * false_alarm)
+  network = Network([yes_no("fault", [], [fault]), yes_no("sensor", ["fault"], [false_alarm, 0.9])])
+  scenario = Scenario(network, observed: tripped)
+
+  var squared_error = 0.0, promised = 0.0
+  for _ in 0..200 {
+    estimate = weighted(scenario, 2_000, () => rng.float()).estimate("fault", "yes")
+    squared_error += (estimate.chance - exact).powi(2)
+    promised += exact * (1.0 - exact) / estimate.effective_size
+  }
+
+  expect squared_error < 1.3 * promised
+}
+
+fn kish(sample: Sample) -> F64 {
+  sample.cases.sum(case => case.weight).powi(2) / sample.cases.sum(case => case.weight.powi(2))
+}
+
+// Follows README.md's rules and formula just as they're written.
+fn Problem.expected_size(self, sample: Sample, event: [(Text, Text)]) -> F64 {
+  given = Map.of_pairs(@observed + @forced)
+  is_settled = event.all(((name, _)) => given.has(name))
+    or event.any(((name, state)) => given.has(name) and given.get(name) != state)
+  if @observed.is_empty() or is_settled { return kish(sample) }
+
+  cases = sample.cases.map(case => {
+    (case.weight, if has_all(@world_of(case), event) { 1.0 } else { 0.0 })
+  })
+
+  if cases.all(((_, h)) => h == cases[0].1) { return 1.0 }
+
+  total = cases.sum(((w, _)) => w)
+  p = cases.sum(((w, h)) => w * h) / total
+  if p == 0.0 or p == 1.0 { return kish(sample) }
+  min(kish(sample), p * (1.0 - p) * total.powi(2) / cases.sum(((w, h)) => (w * (h - p)).powi(2)))
+}
+
+test "a size follows its rules, and is from 1 to Kish's however uneven the weights are" (
+  seed: u32,
+) {
+  var rng = random.new(seed)
+  var problem = random_problem(edit rng, has_zeros: false)
+
+  // The last of these makes weights so uneven that some round to 0.
+  digits = [1.0, 20.0, 320.0][rng.below(3)]
+  for n in 0..rng.below(4) {
+    parent = problem.variables[rng.below(problem.variables.size)]
+    chances = parent.states.map(_ => 10.0.pow(-digits * rng.float()))
+    problem.variables.push(yes_no("sensor {n}", [parent.name], chances))
+    problem.observed.push(("sensor {n}", "yes"))
+  }
+
+  sample = weighted(problem.scenario(), rng.between(1, 30), () => rng.float())
+  for _ in 0..20 {
+    event = List.filled_by(rng.below(3), _ => {
+      variable = problem.variables[rng.below(problem.variables.size)]
+      (variable.name, variable.states[rng.below(variable.states.size)])
+    })
+
+    size = sample.estimate_joint(borrowed(event)).effective_size
+    expect 1.0 <= size <= kish(sample) * (1.0 + 1e-14)
+    expect size.is_near(problem.expected_size(sample, event), 1e-9)
+  }
 }
