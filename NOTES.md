@@ -1,10 +1,6 @@
 # Notes
 
 ## Open questions
-- **Should a weighted estimate have an effective size of its own?** For now every event gets Kish's,
-  which can be over ten times too hopeful for a rare fault. For README.md's sensor it's about
-  7,600 and the scatter says 575, while a size from the event's own weighted variance would be 545.
-  Neither can see a cause that was never drawn.
 - **Should tiny chances trigger a warning too?** SPEC.md only names zeros, so for now they don't.
   But they can hold a chain for a whole run, and "enough cases" in rule 4 can then be more than
   anyone could draw. A chance under about 10^-16 is finer than the random numbers, so it may never
@@ -25,6 +21,8 @@
 7. The same tables, evidence and random numbers give me the same cases.
 8. Adding variables that I don't observe, and that lead to nothing that I observe, never holds a
    chain in place.
+9. A weighted estimate's effective size is a number from 1 up to Kish's size, however uneven the
+   weights are.
 
 ## Other rules
 - A variable that's both forced into a state and observed in it counts as forced.
@@ -37,9 +35,11 @@
 - A case prints its variables with parents before children, which may not be the order they were
   given in.
 - A weighted case that's over 10^323 times lighter than the heaviest is still possible and is still
-  returned, but its weight rounds to 0.
-- If the observed and forced values settle an event by themselves, its effective size in a chain is
-  the number of cases, and not 1. That's when it names only given values, or contradicts one.
+  returned, but its weight rounds to 0. It still counts in deciding whether an event held in every
+  case or in none.
+- The observed and forced values settle an event when it names only given values, or contradicts
+  one. Its effective size in a chain is then the number of cases. An event that only the tables
+  decide, or that contradicts itself, doesn't count as settled.
 - A chain's start is drawn by the tables where it can be. After a dead end, the variables that may
   have led to it can give their states equal chances, so a chain may start with a rare cause that
   the evidence didn't need.

@@ -83,20 +83,28 @@ to reach some possible cases, and its estimates can be wrong however long it run
 | `sample.estimate_joint([(variable, state), …])` | The estimate that all of these hold together. |
 | `sample.cases` | The cases. Each has `state(variable)`, and a `weight` that's 1 for the heaviest. |
 
-For `forward` and `weighted`, the effective size is Kish's, (Σw)² / Σw². It says how even the
-weights are, and is the same for every event. For `gibbs` it comes from the autocorrelation of the
-event that you ask about. If that never changed, it's 1, since the chain may be stuck, unless the
-observed and forced values settle the event.
+For `forward`, the effective size is the number of cases that were kept. For `gibbs` it comes from
+the autocorrelation of the event that you ask about. If that never changed, it's 1, since the chain
+may be stuck, unless the observed and forced values settle the event.
+
+For `weighted`, it's at most Kish's size, (Σw)² / Σw², which says how even the weights are. Each
+estimate gets its own, by the first rule that fits:
+- If nothing is observed, or the observed and forced values settle the event, it's Kish's.
+- If the event holds in every case or in none, it's 1.
+- Otherwise it's the smaller of Kish's and p(1 − p)(Σw)² / Σw²(h − p)². Here p is the estimate, w is
+  a case's weight, and h is 1 where the event holds and 0 elsewhere. Where the cases on one side are
+  so light that p rounds to 0 or 1, it's Kish's.
 
 ## When an estimate misleads
 A small effective size is a reason for doubt, but a large one doesn't show that an estimate is good.
 When causes are rare, don't work out an error bar from the one that `weighted` or `gibbs` gives.
 
-**Weights can be nearly even while an estimate rests on a few cases.** Say that a fault has a chance
-of 0.001, and you observe a sensor that trips with a chance of 0.95 if it's there and 0.05 if not.
-Of 10,000 weighted cases, about 10 have the fault. The effective size is about 7,600, but the
-fault's estimates scatter like those of roughly 600 independent cases. So count the cases that have
-the cause.
+**A weighted size only knows the cases that were drawn.** Say that a fault has a chance of 0.001,
+and you observe a sensor that trips with a chance of 0.95 if it's there and 0.05 if not. Of 10,000
+weighted cases, about 10 have the fault. Its effective size averages about 550, which matches how
+far its estimates scatter. But a rarer fault may never be drawn, even if your evidence makes it
+nearly certain. Its estimate is then 0 with a size of 1, while its effects can get wrong estimates
+with large sizes, as the outage does below.
 
 **A chain can stay with one explanation, with no warning.** Say that faults f and g each have a
 chance of 0.00001, and either would explain four symptoms that you observe. An outage has a chance
@@ -172,10 +180,12 @@ The proofs take those numbers from a closure that reads an arbitrary list (prove
   network without zeros.
 - On those random networks, estimates are within five standard errors, going by their effective
   sizes. On two small networks where a chain moves among all of its cases, its size matches how far
-  its estimates scatter. That isn't so in general, and the examples under "When an estimate
-  misleads" are tests too.
+  its estimates scatter. For a dozen random faults with a sensor each, a weighted size doesn't
+  promise much less scatter than there is. Neither is so in general, and the examples under "When an
+  estimate misleads" are tests too.
 - An estimate is its cases' share of the weight, and its effective size is between 1 and the number
-  of cases.
+  of cases. A weighted size follows its rules, and is from 1 to Kish's, even where some weights round
+  to 0.
 - A forced variable's table has no effect on which cases are drawn, a rounded row acts as if it were
   scaled, and the same numbers give the same cases.
 - Good networks are accepted. A cycle, a wrong number of rows or a bad random number is refused.

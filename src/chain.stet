@@ -67,7 +67,7 @@ pub fn run<E>(
     draws.push(Draw { states })
   }
 
-  Sample(scenario, draws, is_chain: true)
+  Sample(scenario, draws, :chain)
 }
 
 fn sweep<E>(

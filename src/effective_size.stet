@@ -1,4 +1,4 @@
-// Discounts the number of cases for uneven weights, or for correlation in a chain. Both measures
+// Discounts the number of cases for uneven weights, or for correlation in a chain. The measures
 // only see the cases that were drawn, so with rare causes they can overstate a sample's worth.
 
 import math
@@ -17,17 +17,49 @@ pub fn of_weights(weights: [F64]) -> F64 {
   min(size, F64(weights.size))
 }
 
+// Returns the effective size of weighted cases for one event, given whether that held in each. It's
+// the smaller of Kish's and p(1 - p)(Σw)² / Σw²(h - p)², where p is the estimate and h is 1 for a
+// hit.
+pub fn of_weighted_event(weights: [F64], hits: [Bool]) -> F64 {
+  // The cases that were never drawn might have outweighed all of these.
+  if never_changes(hits) { return 1.0 }
+
+  var hit = Side {}, miss = Side {}
+  for index, weight in weights {
+    if hits[index] { hit.add(weight) } else { miss.add(weight) }
+  }
+
+  // The formula is at least 1 / 2p(1 - p), so it has passed Kish's long before p rounds to 0 or 1.
+  kish = of_weights(weights)
+  if hit.total == 0.0 or miss.total == 0.0 { return kish }
+
+  // This is the formula with p and 1 - p written as each side's share of the total. It subtracts
+  // nothing, and gives equal weights exactly their count.
+  total = hit.total + miss.total
+  spread = hit.squares / hit.total * miss.total + miss.squares / miss.total * hit.total
+  min(kish, total * (total / spread))
+}
+
+// The sums of the weights and of their squares, over the cases on one side of an event.
+type Side { total: F64 = 0.0, squares: F64 = 0.0 }
+
+fn Side.add(edit self, weight: F64) {
+  @total += weight
+  @squares += weight * weight
+}
+
+fn never_changes(hits: [Bool]) -> Bool { not (hits.has(true) and hits.has(false)) }
+
 // Returns the effective size of a chain for one event, given whether that held in each case. If the
 // chain has moved among all of its likely cases, that's about the number of independent cases whose
 // estimate would vary as much. But an event can keep changing while its causes are stuck, and this
 // can't see that.
 pub fn of_chain(hits: [Bool]) -> F64 {
   // A chain in which the event never changed can't be told from one that's stuck on its first case.
-  hit_count = hits.count(is_hit => is_hit)
-  if hit_count == 0 or hit_count == hits.size { return 1.0 }
+  if never_changes(hits) { return 1.0 }
 
   count = F64(hits.size)
-  chance = F64(hit_count) / count
+  chance = F64(hits.count(is_hit => is_hit)) / count
   deviations = hits.chunks(hits.size.ceil_div(max_batches)).map(batch => {
     F64(batch.count(is_hit => is_hit)) - chance * F64(batch.size)
   })

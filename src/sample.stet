@@ -11,12 +11,16 @@ pub type Case { network: Frozen<Network>, states: List<Size>, pub readonly weigh
 // A case as a sampler draws it. `log_weight` is the logarithm of its weight, on any common scale.
 pub data Draw { states: List<Size>, log_weight: F64 = 0.0 }
 
-// In a chain, each case was made from the one before it. Otherwise the cases are independent.
-pub type Sample { scenario: Scenario, is_chain: Bool, pub readonly cases: List<Case> }
+// Cases are independent and count equally, or are independent and weighted by evidence, or were
+// each made from the one before.
+pub type Kind = plain | weighted | chain
 
-// `effective_size` is the number of cases, discounted for uneven weights, or in a chain for the
-// event's correlation from case to case. It isn't a bound on the error. With rare causes it can be
-// large while `chance` is far off, as README.md shows.
+pub type Sample { scenario: Scenario, kind: Kind, pub readonly cases: List<Case> }
+
+// `effective_size` is the number of cases, discounted for uneven weights and for an event that
+// rests on a few heavy cases, or in a chain for the event's correlation from case to case. It isn't
+// a bound on the error. With rare causes it can be large while `chance` is far off, as README.md
+// shows.
 pub data Estimate { chance: F64, effective_size: F64 }
 
 // No attempt agreed with the evidence, which is either impossible or too rare for that many.
@@ -49,11 +53,7 @@ pub Case is Shown {
   }
 }
 
-internal fn Sample.new(
-  scenario: Scenario,
-  take draws: List<Draw>,
-  is_chain: Bool = false,
-) -> Sample {
+internal fn Sample.new(scenario: Scenario, take draws: List<Draw>, kind: Kind) -> Sample {
   proved require every draw in draws { scenario.allows(draw.states) }
   claim result.cases.size == old draws.size and result.is_consistent_with(scenario)
   claim any top in old draws {
@@ -74,7 +74,7 @@ internal fn Sample.new(
     cases.push(Case { network: scenario.network, states: draw.states, weight })
   }
 
-  Sample { scenario, is_chain, cases }
+  Sample { scenario, kind, cases }
 }
 
 // Estimates the chance that a variable is in a state.
@@ -100,17 +100,17 @@ pub fn Sample.estimate_joint(self, values: [(Str, Str)]) -> Estimate fails Unkno
     if is_hit { hit_weight += weights[index] }
   }
 
-  size = if @is_chain and not @is_settled(wanted) {
-    effective_size.of_chain(hits)
-  } else {
-    effective_size.of_weights(weights)
+  size = match @kind {
+    :weighted if not @is_settled(wanted) => effective_size.of_weighted_event(weights, hits)
+    :chain if not @is_settled(wanted) => effective_size.of_chain(hits)
+    :plain | :weighted | :chain => effective_size.of_weights(weights)
   }
 
   Estimate { chance: hit_weight / weights.sum(), effective_size: size }
 }
 
-// Says whether the observed and forced values decide an event by themselves. If so, a chain isn't
-// stuck just because the event never changes.
+// Says whether the observed and forced values decide an event by themselves. If so, it's no sign of
+// a stuck chain or a missed cause that the event never changes.
 fn Sample.is_settled(self, wanted: [Value]) -> Bool {
   // Otherwise a stuck chain would be credited with every case.
   claim if result { is_constant(@scenario, wanted) }

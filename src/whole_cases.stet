@@ -18,7 +18,7 @@ pub fn forward<E>(scenario: Scenario, attempts: Count, random: fn() -> F64 fails
   }
 
   if draws.is_empty() { fail NoCaseFound { attempts } }
-  Sample(scenario, draws)
+  Sample(scenario, draws, :plain)
 }
 
 // Draws a case into `states`. Returns false as soon as it differs from what was observed.
@@ -65,7 +65,8 @@ pub fn weighted<E>(scenario: Scenario, attempts: Count, random: fn() -> F64 fail
   }
 
   if draws.is_empty() { fail NoCaseFound { attempts } }
-  Sample(scenario, draws)
+  has_evidence = scenario.roles.any(role => role is :observed(_))
+  Sample(scenario, draws, if has_evidence { :weighted } else { :plain })
 }
 
 // Draws the free variables into `states`, and sets the others. Returns the logarithm of the

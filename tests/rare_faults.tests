@@ -47,11 +47,11 @@ test "a chain finds a lone rare fault's chance, and its effective size matches t
   expect (runs.mean_effective_size / runs.real_size).is_near(1.0, 0.3)
 }
 
-test "weighting finds a rare fault's chance, but scatters far more than Kish's size suggests" {
+test "weighting finds a rare fault's chance, and its effective size matches the scatter" {
   var rng = random.new(1)
   runs = estimate_fault_repeatedly(() => weighted(tripped_sensor(), count, () => rng.float()))
   expect runs.mean_chance.is_near(fault_chance, 0.0015)
-  expect runs.mean_effective_size.is_near(7_600.0, 200.0)
+  expect (runs.mean_effective_size / runs.real_size).is_near(1.0, 0.3)
   expect runs.real_size.is_near(550.0, 150.0)
 }
 
@@ -94,9 +94,11 @@ test "starting a chain from each fault shows that they disagree" {
   expect sample.estimate("f", f) == Estimate { chance: 1.0, effective_size: 1.0 }
 }
 
-test "a weighted sample that drew neither fault still counts every case" {
+test "a weighted sample that drew neither fault doubts them, but counts every case for the outage" {
   var rng = random.new(1)
-  outage = weighted(rival_faults(), count, () => rng.float()).estimate("outage", "yes")
+  sample = weighted(rival_faults(), count, () => rng.float())
+  expect sample.estimate(each("f", "g"), "yes") == Estimate { chance: 0.0, effective_size: 1.0 }
+  outage = sample.estimate("outage", "yes")
   expect outage.chance.is_near(0.1, 0.02) and outage.effective_size == F64(count)
 }
 
