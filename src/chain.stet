@@ -166,9 +166,10 @@ pub spec fn TrapWarning.names_the_zeros_in(self, scenario: Scenario) -> Bool {
   }
 }
 
+// An entry under 10^-15, as the user gave it, counts as a zero.
 spec fn uses_a_zero(node: Node, role: Role) -> Bool {
   role is not :forced(_) and any row in node.variable.table {
-    any chance in row { chance == 0.0 }
+    any chance in row { chance < 1e-15 }
   }
 }
 

@@ -146,9 +146,12 @@ test "an estimate is its cases' share of the weight, and its size is from 1 to t
 
 test "a chain's warning names each table in use that has a zero" (seed: u32, has_zeros: Bool) {
   var rng = random.new(seed)
-  problem = Problem { ..random_problem(edit rng, has_zeros), observed: [] }
+  var problem = Problem { ..random_problem(edit rng, has_zeros), observed: [] }
+
+  // Doing this twice gives chances on both sides of the limit.
+  for _ in 0..rng.below(3) { problem.make_rare(edit rng) }
   expected = problem.variables
-    .filter(variable => variable.table.any(row => row.any(chance => chance == 0.0)))
+    .filter(variable => variable.table.any(row => row.any(chance => chance < 1e-15)))
     .map(variable => variable.name)
     .filter(name => problem.forced.all(((forced, _)) => forced != name))
 

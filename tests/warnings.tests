@@ -41,3 +41,9 @@ test "an entry that counts as a zero for the warning is still a positive chance"
   expect sample.cases.size == 10 and sample.cases.all(case => case.state("lamp") == "yes")
   expect (try warning).variables == ["lamp"]
 }
+
+test "an entry is judged as it was given, before its row is scaled" {
+  (row, is_warned) = each(([0.8, 9e-16], true), ([1.2, 1.1e-15], false))
+  lamp = Variable { ..yes_no("lamp", [], []), table: [copy row[..]] }
+  expect (warned_of(Scenario(Network([lamp], tolerance: 0.25))) is not none) == is_warned
+}
