@@ -1,11 +1,9 @@
 # Notes
 
 ## Open questions
-- **Should tiny chances trigger a warning too?** SPEC.md only names zeros, so for now they don't.
-  But they can hold a chain for a whole run, and "enough cases" in rule 4 can then be more than
-  anyone could draw. A chance under about 10^-16 is finer than the random numbers, so it may never
-  be drawn, and rule 4 isn't met where the answer depends on drawing it. A zero that was worked out
-  as 1 - 0.7 - 0.3 is such a chance, so it traps a chain with no warning.
+- **Should a worked-out zero that comes out negative be accepted?** 1 - 0.9 - 0.1 is about
+  -2.8 × 10^-17. Tiny entries only count as zeros for the warning, so for now `Network` refuses it,
+  as it does any negative chance.
 
 ## Rules that must always hold
 1. Every case that I get has the values that I observed and the values that I forced.
@@ -14,7 +12,8 @@
 4. With enough cases, all three methods come close to the chances that my tables imply, unless I
    was warned of a trap. The limit is that a chance under about 10^-16 is finer than the random
    numbers, and may never be drawn.
-5. If a table in use has a zero, I can't get Gibbs cases without also getting the warning.
+5. If a table in use has an entry under 10^-15, I can't get Gibbs cases without also getting the
+   warning.
 6. The effective number of samples is never more than the number of cases, and it falls when a few
    cases carry most of the weight, or when the event that I ask about holds and fails in long
    stretches of a chain.
@@ -28,8 +27,8 @@
 - A variable that's both forced into a state and observed in it counts as forced.
 - A variable can be forced into a state that its table rules out. "Positive probability" means
   positive once the forced variables are cut from their parents.
-- A forced variable's table gives no warning. A zero in any other table does, even in a row that
-  can't be reached.
+- A forced variable's table gives no warning. A zero in any other table does, even a loose
+  variable's, and even in a row that can't be reached.
 - A row that's within the tolerance is used as if it had been scaled to add up to exactly 1.
 - Names are compared exactly, so "Yes" isn't "yes".
 - A case prints its variables with parents before children, which may not be the order they were
@@ -46,5 +45,4 @@
 - A chain's start isn't one of its cases. Even with no burn-in, the first comes after a sweep.
 - A loose variable that's named in `start` stays loose. Its state there has to be possible, and
   limits where the others can begin, but the first sweep draws it afresh.
-- Only an exact zero triggers the warning. A tiny chance that slows a chain gives none, and may not
-  show in an effective size either.
+- The warning judges an entry as it was given, before its row is scaled.

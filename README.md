@@ -65,8 +65,10 @@ place.
 
 `gibbs` returns a warning beside its sample if a table in use has a zero. A chain may then be unable
 to reach some possible cases, and its estimates can be wrong however long it runs.
-`trap_warning(scenario)` tells you that in advance. You can leave out `options`, or pass a
-`ChainOptions`:
+`trap_warning(scenario)` tells you that in advance. For the warning alone, an entry under 10^-15,
+such as 1 − 0.7 − 0.3, counts as a zero. It's a positive chance for everything else.
+
+You can leave out `options`, or pass a `ChainOptions`:
 
 | Option | Default | Meaning |
 |-|-|-|
@@ -125,7 +127,8 @@ To look for a stuck chain, `start` one from each cause that you suspect, and see
 For f and g they say 0.80 and 0.10. Ask about the causes too, since one that never changed has an
 effective size of 1. Neither check can show that nothing was missed.
 
-A chance under about 10^-16 is finer than the random numbers, and may never be drawn at all.
+A tiny chance of 10^-15 or more can hold a chain as a zero does, and gives no warning. A chance
+under about 10^-16 is finer than the random numbers, and may never be drawn at all.
 
 ## Failures
 | Failure | Cause |
@@ -163,7 +166,8 @@ The proofs take those numbers from a closure that reads an arbitrary list (prove
 - The cases of `forward` and `gibbs` all have a weight of 1.
 - If you only force values, each method returns as many cases as you asked for, all of weight 1.
 - `gibbs` returns as many cases as you asked for. It and `trap_warning` give a warning exactly when
-  a variable that wasn't forced has a zero in its table, and the warning names just those variables.
+  a variable that wasn't forced has an entry under 10^-15 in its table, and the warning names just
+  those variables.
 - The variables that a chain finds to be loose are exactly the free ones whose children are all
   loose or forced. That it then draws them by the right chances is only tested.
 - An event only counts as settled if it holds in all possible cases or in none. The effective size

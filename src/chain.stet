@@ -23,6 +23,7 @@ pub data ChainOptions {
 
 // The tables of these variables have zeros, so there may be possible cases that a chain can never
 // reach by changing one variable at a time. Its estimates would then be wrong however long it ran.
+// An entry under 10^-15 counts as a zero here.
 pub data TrapWarning { variables: List<Text> }
 
 pub TrapWarning is Shown {
@@ -37,13 +38,17 @@ pub fn trap_warning(scenario: Scenario) -> TrapWarning? {
 
   var variables = List<Text>()
   for position, node in scenario.network.nodes {
-    if scenario.uses_table(position) and node.variable.table.any(row => row.has(0.0)) {
+    if scenario.uses_table(position) and node.variable.table.any(row => row.any(counts_as_zero)) {
       variables.push(node.variable.name)
     }
   }
 
   if variables.is_empty() { none } else { TrapWarning { variables } }
 }
+
+// A zero that was worked out, such as 1 - 0.7 - 0.3, can be a little over 0. This is only for the
+// warning, since everywhere else such an entry is a positive chance.
+fn counts_as_zero(chance: F64) -> Bool { chance < 1e-15 }
 
 pub fn run<E>(
   scenario: Scenario,
