@@ -86,6 +86,7 @@ fn sweep<E>(
 
   var weights = List<F64>()
   for position, role in scenario.roles {
+    // Only a loose variable that's still to come can be at odds with its parents.
     invariant is_possible_midway(scenario, is_loose, states, position)
 
     if is_loose[position] {
@@ -93,7 +94,6 @@ fn sweep<E>(
 
       // Its parents come earlier, so they already have the states that this sweep leaves them in.
       states[position] = choose(scenario.network.nodes[position].chances(states), random())
-      proof only_parents_select_the_row(scenario.network.nodes[position].parents, before, states)
       proof only_neighbors_matter(scenario, is_loose, before, states, position)
     } else if role is :free {
       redraw(scenario, is_loose, edit states, position, random(), edit weights)
