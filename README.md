@@ -57,11 +57,11 @@ that reads from a list might, so does the call.
 | `weighted(scenario, attempts, random)` | Fills in the evidence, and weights each case by how likely it makes that. Impossible cases are left out. | The evidence is rare, but its causes aren't. |
 | `gibbs(scenario, count, random, options)` | Makes each case from the last, by redrawing one variable at a time given its neighbors. | There's a lot of evidence, or its cause is rare. But rare causes don't compete to explain it, and no unknown cause has many unobserved effects that lead to evidence. |
 
-A variable is *free* if you neither observed nor forced it. It's also *loose* if no observed variable
-can be reached from it by going from parent to child, without entering a forced variable. In each
-case of a chain, a loose variable is drawn afresh by its table, given its parents in that case. The
-other free variables are redrawn as if the loose ones weren't there, so those never hold a chain in
-place.
+A variable is *free* if you neither observed nor forced it. It's also *loose* if no observed
+variable can be reached from it by going from parent to child, without entering a forced variable.
+In each case of a chain, a loose variable is drawn afresh by its table, given its parents in that
+case. The other free variables are redrawn as if the loose ones weren't there, so loose variables
+never hold a chain in place.
 
 `gibbs` returns a warning beside its sample if a table in use has a zero. A chain may then be unable
 to reach some possible cases, and its estimates can be wrong however long it runs.
@@ -142,8 +142,9 @@ under about 10^-16 is finer than the random numbers, and may never be drawn at a
 
 ## Size and speed
 A sample keeps its cases in memory, at 8 bytes for each variable. In bench/main.stet, 100,000 cases
-of 1,000 variables take 800 MB, and about 3 seconds by `weighted` or 15 by `gibbs`. Each estimate
-reads every case, so `estimate_each` takes about 6 seconds for 10,000 states and 100,000 cases.
+of 1,000 variables take 800 MB, and about 3 seconds by `weighted` or 8 by `gibbs`. Most of those
+variables are loose, and a chain with none takes about 20. Each estimate reads every case, so
+`estimate_each` takes about 7 seconds for 10,000 states and 100,000 cases.
 
 ## What's proved
 No proof says that a call finishes without a panic, that it finds a case, that a chain moves or that
@@ -188,8 +189,8 @@ The proofs take those numbers from a closure that reads an arbitrary list (prove
   promise much less scatter than there is. Neither is so in general, and the examples under "When an
   estimate misleads" are tests too.
 - An estimate is its cases' share of the weight, and its effective size is between 1 and the number
-  of cases. A weighted size follows its rules, and is from 1 to Kish's, even where some weights round
-  to 0.
+  of cases. A weighted size follows its rules, and is from 1 to Kish's, even where some weights
+  round to 0.
 - A forced variable's table has no effect on which cases are drawn, a rounded row acts as if it were
   scaled, and the same numbers give the same cases.
 - Good networks are accepted. A cycle, a wrong number of rows or a bad random number is refused.
