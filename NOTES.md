@@ -1,9 +1,7 @@
 # Notes
 
 ## Open questions
-- **Should a worked-out zero that comes out negative be accepted?** 1 - 0.9 - 0.1 is about
-  -2.8 × 10^-17. Tiny entries only count as zeros for the warning, so for now `Network` refuses it,
-  as it does any negative chance.
+None.
 
 ## Rules that must always hold
 1. Every case that I get has the values that I observed and the values that I forced.
@@ -22,6 +20,11 @@
    chain in place.
 9. A weighted estimate's effective size is a number from 1 up to Kish's size, however uneven the
    weights are.
+10. Groups change how freely a chain moves, and never the chances that it draws by. If one group's
+    members are all of the free variables that aren't loose, the cases are independent draws by the
+    exact chances, even with zeros in the tables.
+11. Rules 1, 2 and 5 hold whatever the groups are.
+12. A scenario's suggested groups are never refused for that scenario.
 
 ## Other rules
 - A variable that's both forced into a state and observed in it counts as forced.
@@ -46,3 +49,9 @@
 - A loose variable that's named in `start` stays loose. Its state there has to be possible, and
   limits where the others can begin, but the first sweep draws it afresh.
 - The warning judges an entry as it was given, before its row is scaled.
+- A negative entry is refused, however tiny, even a worked-out zero such as 1 - 0.9 - 0.1.
+- A variable that's named in `start` is still a member of its groups.
+- The groups are checked before `start`, so if both are bad, the failure is the group's.
+- A group's members are in the order that it first names them, and `GroupTooLarge` lists them so.
+  Another order draws by the same chances, but can give other cases from the same numbers.
+- Redrawing a group uses one random number, however many members it has.
