@@ -69,6 +69,11 @@ test "the tolerance doesn't excuse a negative chance" {
   expect flaw_in_row([1.0, -1e-9]) == :not_a_chance(0, -1e-9)
 }
 
+test "a negative chance is refused, however tiny" {
+  tiny = each(1.0 - 0.9 - 0.1, -5e-324)
+  expect flaw_in_row([1.0, tiny]) == :not_a_chance(0, tiny)
+}
+
 test "a bad row is found wherever it is in the table" {
   row = each(0..4)
   var child = coin("c", ["a", "b"], 4)

@@ -63,6 +63,15 @@ test "if the cases on one side weigh next to nothing, both sides get Kish's size
   expect sample.estimate("fault", "no").effective_size == 5.0
 }
 
+test "cases whose weights round to 0 still show that an event changed" {
+  sensors = ["left", "right"].map(name => yes_no(name, ["fault"], [1e-200, 0.6]))
+  network = Network([yes_no("fault", [], [0.5])] + sensors)
+  sample = ten_cases(Scenario(network, [("left", "yes"), ("right", "yes")]), fault_count: 5)
+  expect sample.cases.map(case => case.weight) == List.filled(5, 1.0) + List.filled(5, 0.0)
+  expect sample.estimate("fault", "yes") == Estimate { chance: 1.0, effective_size: 5.0 }
+  expect sample.estimate("fault", "no") == Estimate { chance: 0.0, effective_size: 5.0 }
+}
+
 test "a size doesn't promise much less scatter than there is, whatever the fault and its sensor" {
   var rng = random.new(each(0..12))
   fault = 10.0.pow(-2.5 * rng.float()) / 2.0
