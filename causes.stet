@@ -8,6 +8,7 @@ pub module
 
 import ./src/chain
 import ./src/choice
+import ./src/group
 import ./src/network
 import ./src/sample
 import ./src/scenario
@@ -33,6 +34,7 @@ pub type Conflict = scenario.Conflict
 pub type BadRandomNumber = choice.BadRandomNumber
 pub type ImpossibleValues = start.ImpossibleValues
 pub type NoCaseFound = sample.NoCaseFound
+pub type GroupTooLarge = group.GroupTooLarge
 
 // Draws `attempts` cases from the tables, and keeps those that agree with the evidence. They're
 // independent and count equally, but rare evidence leaves few of them.
@@ -69,14 +71,15 @@ pub fn weighted<E>(scenario: Scenario, attempts: Count, random: fn() -> F64 fail
 // This suits rare evidence, but zeros in the tables can trap it, so it also returns a warning if
 // there are any. Tiny chances, or a cause with many unobserved effects that lead to evidence, can
 // hold it in place for a whole run too. That gives no warning, and may not show in an effective
-// size.
+// size. The option `groups` can free it, by redrawing several variables together. The warning is
+// the same whatever the groups, since they needn't cure every trap.
 pub fn gibbs<E>(
   scenario: Scenario,
   count: Count,
   random: fn() -> F64 fails E,
   options: ChainOptions = ChainOptions {},
 ) -> (Sample, TrapWarning?)
-    fails E | BadRandomNumber | NoCaseFound | ImpossibleValues | UnknownName | Conflict {
+    fails E | BadRandomNumber | NoCaseFound | ImpossibleValues | UnknownName | Conflict | GroupTooLarge {
   claim if succeeds {
     result.0.cases.size == count and result.0.is_consistent_with(scenario)
   }

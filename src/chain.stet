@@ -1,15 +1,16 @@
-// Gibbs sampling, which redraws one variable at a time given its neighbors.
+// Gibbs sampling, which redraws one variable or one group at a time given its neighbors.
 //
 // A loose variable leads to no evidence, so it says nothing about its parents, but counting it as
 // their neighbor could hold them in place. So they ignore it, and it's drawn afresh by its table.
 
-import ./choice { choose }
+import ./choice { choose, choose_by_logs }
+import ./group { Group, find_groups }
 import ./network { Node, only_parents_select_the_row }
 import ./sample { Count, Draw, Sample }
 import ./scenario { Role, Scenario }
 import ./start
 
-// A sweep redraws each free variable once.
+// A sweep redraws each group once, and then each free variable that's in no group.
 pub data ChainOptions {
   // The sweeps that are thrown away at first, while the chain forgets where it began.
   burn_in: Size = 1_000,
@@ -19,6 +20,9 @@ pub data ChainOptions {
   start: List<(Str, Str)> = [],
   // How many times that search may reach a dead end before it gives up.
   start_attempts: Count = 1_000,
+  // The names of variables to redraw together, by their joint chances. A group's members are those
+  // that are free and not loose, and it's ignored if it has fewer than two. Groups may overlap.
+  groups: List<List<Text>> = [],
 }
 
 // The tables of these variables have zeros, so there may be possible cases that a chain can never
@@ -62,29 +66,44 @@ pub fn run<E>(
 
   claim if succeeds { result.is_unweighted() }
 
+  // This comes first, so that a bad group is refused before any random number is used.
+  plan = Plan(scenario, options.groups)
   var states = start.find(scenario.also_observing(options.start), options.start_attempts, random)
-  is_loose = scenario.find_loose()
-  for _ in 0..options.burn_in { sweep(scenario, is_loose, edit states, random) }
+  for _ in 0..options.burn_in { sweep(scenario, plan, edit states, random) }
 
   var draws = List<Draw>()
   for _ in 0..count {
-    for _ in 0..options.sweeps_per_case { sweep(scenario, is_loose, edit states, random) }
+    for _ in 0..options.sweeps_per_case { sweep(scenario, plan, edit states, random) }
     draws.push(Draw { states })
   }
 
   Sample(scenario, draws, :chain)
 }
 
-fn sweep<E>(
-  scenario: Scenario,
-  is_loose: [Bool],
-  edit states: [Size],
-  random: fn() -> F64 fails E,
-) {
-  proved require scenario.marks_the_loose(is_loose), scenario.allows(states)
+// How every sweep of a chain treats the variables.
+data Plan { is_loose: List<Bool>, groups: List<Group>, is_grouped: List<Bool> }
+
+fn Plan.new(scenario: Scenario, named_groups: [List<Text>]) -> Plan {
+  is_loose = scenario.find_loose()
+  groups = find_groups(scenario, is_loose, named_groups)
+  var is_grouped = List.filled(is_loose.size, false)
+  for group in groups {
+    for member in group.members { is_grouped[member] = true }
+  }
+
+  Plan { is_loose, groups, is_grouped }
+}
+
+fn sweep<E>(scenario: Scenario, plan: Plan, edit states: [Size], random: fn() -> F64 fails E) {
+  proved require scenario.marks_the_loose(plan.is_loose), scenario.allows(states)
   claim if succeeds { scenario.allows(states) }
 
+  is_loose = plan.is_loose
   var weights = List<F64>()
+  for group in plan.groups {
+    group.redraw(scenario.network.value, edit states, random(), edit weights)
+  }
+
   for position, role in scenario.roles {
     // Only a loose variable that's still to come can be at odds with its parents.
     invariant is_possible_midway(scenario, is_loose, states, position)
@@ -95,7 +114,7 @@ fn sweep<E>(
       // Its parents come earlier, so they already have the states that this sweep leaves them in.
       states[position] = choose(scenario.network.nodes[position].chances(states), random())
       proof only_neighbors_matter(scenario, is_loose, before, states, position)
-    } else if role is :free {
+    } else if role is :free and not plan.is_grouped[position] {
       redraw(scenario, is_loose, edit states, position, random(), edit weights)
     }
   }
@@ -131,11 +150,7 @@ fn redraw(
   }
 
   // The state that the variable had is possible, so `heaviest` is finite.
-  for edit weight in weights {
-    weight = if weight.is_finite() { (weight - heaviest).exp() } else { 0.0 }
-  }
-
-  states[position] = choose(weights, number)
+  states[position] = choose_by_logs(edit weights, heaviest, number)
   prove states == changed(old states, position, states[position])
   proof only_neighbors_matter(scenario, is_loose, old states, states, position)
 }

@@ -27,3 +27,16 @@ pub fn choose(weights: [F64], number: F64) -> Size fails BadRandomNumber {
   // If the total is among the very smallest floats, the target can round up to it.
   weights.find_last_where(weight => weight > 0.0) else panic("some state has a positive weight")
 }
+
+// Chooses by the weights' logarithms, of which `heaviest` is the largest and has to be finite. It
+// overwrites them, which saves an allocation.
+pub fn choose_by_logs(edit weights: [F64], heaviest: F64, number: F64) -> Size
+    fails BadRandomNumber {
+  claim if succeeds { result < weights.size and (old weights)[result].is_finite() }
+
+  for edit weight in weights {
+    weight = if weight.is_finite() { (weight - heaviest).exp() } else { 0.0 }
+  }
+
+  choose(weights, number)
+}

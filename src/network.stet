@@ -187,6 +187,10 @@ internal fn Network.position_of(self, variable: Str) -> Size fails UnknownName {
   @positions.get(variable) else fail :variable(variable)
 }
 
+internal fn Network.names_of(self, positions: [Size]) -> List<Text> {
+  positions.map(position => @nodes[position].variable.name)
+}
+
 internal fn Network.locate(self, variable: Str, state: Str) -> Value fails UnknownName {
   claim if succeeds { @positions.get(variable) == result.position }
   claim if succeeds {

@@ -14,13 +14,13 @@ const count = 10
 // Rounding could move the edge of a smaller share past the number that's meant for it.
 const smallest_share = 1e-10
 
-// Picks a state, and adds a number that's within a hundredth of one end of its share.
-fn steer(edit numbers: Numbers, edit rng: Rng, variable: Variable, chances: [F64]) -> Text {
-  var state = rng.below(chances.size)
-  while chances[state] < smallest_share { state = rng.below(chances.size) }
+// Picks one of the chances, and adds a number that's within a hundredth of one end of its share.
+fn steer(edit numbers: Numbers, edit rng: Rng, chances: [F64]) -> Size {
+  var picked = rng.below(chances.size)
+  while chances[picked] < smallest_share { picked = rng.below(chances.size) }
   part = if rng.chance(0.5) { 0.01 } else { 0.99 }
-  numbers.left.push(chances[..state].sum() + part * chances[state])
-  variable.states[state]
+  numbers.left.push(chances[..picked].sum() + part * chances[picked])
+  picked
 }
 
 fn rare_problem(edit rng: Rng) -> Problem {
@@ -48,7 +48,7 @@ fn steer_worlds(
     var world: World = Map()
     for variable in order {
       world[variable.name] = state_in(filled_in, variable)
-        else steer(edit numbers, edit rng, variable, problem.row(variable, world))
+        else variable.states[steer(edit numbers, edit rng, problem.row(variable, world))]
 
       // A draw takes no more numbers once it has ruled out the evidence.
       is_observed = state_in(problem.observed, variable) is not none
@@ -95,33 +95,57 @@ test "weighted sampling does too, and weights a case by the evidence's chance" (
   }
 }
 
-test "a chain draws loose variables by their tables, and other free ones given the rest" (
-  seed: u32,
-) {
-  var rng = random.new(seed), numbers = Numbers { left: [] }
-  problem = rare_problem(edit rng)
+fn expect_steered_chain(edit rng: Rng, problem: Problem, groups: List<List<Text>>) {
   possible = problem.posterior()
   (start, _) = rng.choice(possible) else return
 
   given = problem.observed + problem.forced
-  free = drawing_order(problem).filter(variable => state_in(given, variable) is none)
-  var world = copy start, worlds = List<World>()
+  kept = groups.map(names => problem.members(names)).filter(members => members.size >= 2)
+  ungrouped = drawing_order(problem).filter(variable => {
+    state_in(given, variable) is none and not kept.any(members => members.has(variable))
+  })
+
+  var numbers = Numbers { left: [] }, world = copy start, worlds = List<World>()
   for _ in 0..count {
-    for variable in free {
+    for members in kept {
+      picked = steer(edit numbers, edit rng, problem.given_the_rest(members, world))
+      for name, state in model.worlds(members)[picked] { world[name] = state }
+    }
+
+    for variable in ungrouped {
       chances = if problem.is_loose(variable) {
         problem.row(variable, world)
       } else {
-        problem.given_the_rest(variable, world)
+        problem.given_the_rest([variable], world)
       }
 
-      world[variable.name] = steer(edit numbers, edit rng, variable, chances)
+      world[variable.name] = variable.states[steer(edit numbers, edit rng, chances)]
     }
 
     worlds.push(world)
   }
 
   start_values = start.map((name, state) => (name, state))
-  options = ChainOptions { burn_in: 0, start: borrowed(start_values) }
+  options = ChainOptions { burn_in: 0, start: borrowed(start_values), groups }
   (sample, _) = gibbs(problem.scenario(), count, () => numbers.next(), options)
   expect sample.cases.map(case => problem.world_of(case)) == worlds
+  expect numbers.left.is_empty()
+}
+
+test "a chain draws loose variables by their tables, and other free ones given the rest" (
+  seed: u32,
+) {
+  var rng = random.new(seed)
+  problem = rare_problem(edit rng)
+  expect_steered_chain(edit rng, problem, groups: [])
+}
+
+test "a sweep draws each group in turn by its joint chances, and then the other variables" (
+  seed: u32,
+) {
+  var rng = random.new(seed)
+  var problem = rare_problem(edit rng)
+  problem.add_clues(edit rng)
+  groups = problem.random_groups(edit rng)
+  expect_steered_chain(edit rng, problem, groups)
 }

@@ -1,8 +1,8 @@
 // What a user reads when a call fails or warns.
 
 import causes {
-  BadRandomNumber, Conflict, Flaw, ImpossibleValues, InvalidVariable, NoCaseFound, TrapWarning,
-  UnknownName,
+  BadRandomNumber, Conflict, Flaw, GroupTooLarge, ImpossibleValues, InvalidVariable, NoCaseFound,
+  TrapWarning, UnknownName,
 }
 
 test "a failure says which name or number caused it" {
@@ -13,6 +13,11 @@ test "a failure says which name or number caused it" {
     == "the random number 1.5 isn't at least 0 and less than 1"
   expect "{NoCaseFound { attempts: 9 }}" == "no case agreed with the evidence in 9 attempts"
   expect "{ImpossibleValues {}}" == "the tables rule out every case that has the given values"
+}
+
+test "a group that's too large lists its members" {
+  refusal = GroupTooLarge { members: ["hour", "place"] }
+  expect "{refusal}" == "this group has over 65,536 combinations of states: hour, place"
 }
 
 test "a warning lists all of its tables" {

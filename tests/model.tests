@@ -94,15 +94,45 @@ pub fn Problem.entry(self, variable: Variable, world: World) -> F64 {
   @row(variable, world)[column else panic("the variable has a state")]
 }
 
-// Returns the chance of each of a variable's states, given all the rest of a world, as if the loose
-// variables weren't there.
-pub fn Problem.given_the_rest(self, variable: Variable, world: World) -> List<F64> {
+// Returns the chance of each combination of some variables' states, given all the rest of a world,
+// as if the loose variables weren't there.
+pub fn Problem.given_the_rest(self, variables: [Variable], world: World) -> List<F64> {
   rest = Problem { ..self, variables: @variables.filter(other => not @is_loose(other)) }
-  shares(variable.states.map(state => {
+  shares(worlds(variables).map(combination => {
     var changed = copy world
-    changed[variable.name] = state
+    for name, state in combination { changed[name] = state }
     rest.chance_of(changed)
   }))
+}
+
+// Returns the variables that a group names, once each, apart from observed, forced and loose ones.
+pub fn Problem.members(self, names: [Text]) -> List<Variable> {
+  var members = List<Variable>()
+  for variable in names.flat_map(name => @variables.filter(other => other.name == name)) {
+    if state_in(@observed + @forced, variable) is none and not @is_loose(variable) {
+      members.push_unique(variable)
+    }
+  }
+
+  members
+}
+
+// Returns up to three groups, which may be empty, overlap or repeat a name.
+pub fn Problem.random_groups(self, edit rng: Rng) -> List<List<Text>> {
+  List.filled_by(rng.below(4), _ => {
+    List<Text>.filled_by(rng.below(8), _ => @variables[rng.below(@variables.size)].name)
+  })
+}
+
+// Gives most variables an observed child, since otherwise few groups would have two members.
+pub fn Problem.add_clues(edit self, edit rng: Rng) {
+  for parent in copy @variables {
+    if rng.chance(0.3) { continue }
+    name = "{parent.name} clue"
+    table = parent.states.map(_ => random_row(edit rng, 2, has_zeros: false))
+    @variables.push(Variable { name, states: ["no", "yes"], parents: [parent.name], table })
+    @observed.push((name, "yes"))
+  }
 }
 
 // Whether a variable is free, and no observed one can be reached from it by going from parent to
@@ -138,7 +168,7 @@ pub fn has_all(world: World, values: [(Text, Text)]) -> Bool {
 }
 
 // Lists every combination of states, with the last variable changing fastest.
-fn worlds(variables: [Variable]) -> List<World> {
+pub fn worlds(variables: [Variable]) -> List<World> {
   var found: List<World> = [Map()]
   for variable in variables {
     found = found.flat_map(world => variable.states.map(state => {
