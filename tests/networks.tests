@@ -31,6 +31,28 @@ pub fn many_sensors() -> Scenario {
   Scenario(Network(sensors + [yes_no("fault", [], [0.5])]), observed)
 }
 
+// Either of two rare faults explains four symptoms, and they're equally likely. An outage has a
+// chance of 0.8 with f and 0.1 without, so its exact chance is 0.45.
+pub fn two_faults(symptom_chances: [F64] = [0.001, 0.9, 0.9, 0.9]) -> Scenario {
+  var variables: List<Variable> = [
+    yes_no("f", [], [1e-5]),
+    yes_no("g", [], [1e-5]),
+    yes_no("outage", ["f"], [0.1, 0.8]),
+  ]
+  var observed = List<(Str, Str)>()
+  for symptom in ["heat", "noise", "smell", "smoke"] {
+    variables.push(yes_no(symptom, ["f", "g"], symptom_chances))
+    observed.push((symptom, "yes"))
+  }
+
+  Scenario(Network(variables), observed)
+}
+
+// An alarm is "yes" exactly when any of the faults is.
+pub fn alarm(faults: List<Text>) -> Variable {
+  yes_no("alarm", faults, [0.0] + List.filled(2.pow(faults.size) - 1, 1.0))
+}
+
 // Half of all customers are parents, who are far likelier to have each of twenty habits.
 pub fn customers() -> List<Variable> {
   habits = List.filled_by(20, n => yes_no("habit {n}", ["parent"], [0.1, 0.9]))

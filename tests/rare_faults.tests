@@ -4,10 +4,8 @@
 
 import random
 
-import causes {
-  ChainOptions, Estimate, Network, Sample, Scenario, Variable, forward, gibbs, weighted,
-}
-import ./networks { customers, yes_no }
+import causes { ChainOptions, Estimate, Network, Sample, Scenario, forward, gibbs, weighted }
+import ./networks { customers, two_faults, yes_no }
 
 const count = 10_000
 
@@ -55,22 +53,8 @@ test "weighting finds a rare fault's chance, and its effective size matches the 
   expect runs.real_size.is_near(550.0, 150.0)
 }
 
-// Either of two rare faults explains four symptoms, and they're equally likely. An outage has a
-// chance of 0.8 with f and 0.1 without, so its exact chance is 0.45.
 fn rival_faults() -> Scenario {
-  var variables: List<Variable> = [
-    yes_no("f", [], [1e-5]),
-    yes_no("g", [], [1e-5]),
-    yes_no("outage", ["f"], [0.1, 0.8]),
-  ]
-  var observed = List<(Str, Str)>()
-  chances = [0, 1, 1, 2].map(fault_count => 1.0 - 0.999 * 0.1.powi(fault_count))
-  for symptom in ["heat", "noise", "smell", "smoke"] {
-    variables.push(yes_no(symptom, ["f", "g"], chances))
-    observed.push((symptom, "yes"))
-  }
-
-  Scenario(Network(variables), observed)
+  two_faults([0, 1, 1, 2].map(fault_count => 1.0 - 0.999 * 0.1.powi(fault_count)))
 }
 
 test "a chain can stay with one of two rare faults, with no warning and a large effective size" {
