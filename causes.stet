@@ -13,6 +13,7 @@ import ./src/network
 import ./src/sample
 import ./src/scenario
 import ./src/start
+import ./src/suggestions
 import ./src/variable
 import ./src/whole_cases
 
@@ -97,4 +98,12 @@ pub fn trap_warning(scenario: Scenario) -> TrapWarning? {
   claim if result is some(warning) { warning.names_the_zeros_in(scenario) }
 
   chain.trap_warning(scenario)
+}
+
+// Returns groups that `gibbs` accepts for this scenario, and always the same ones in the same
+// order. Each variable that's neither forced nor loose suggests the free ones among itself and its
+// parents, or each pair of those if they have over 256 combinations of states. A group is left out
+// if it has one member, still has over 256 combinations, or lies inside another.
+pub fn suggest_groups(scenario: Scenario) -> List<List<Text>> {
+  suggestions.suggest_groups(scenario)
 }

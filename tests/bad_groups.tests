@@ -4,9 +4,7 @@ import causes {
   ChainOptions, GroupTooLarge, Network, Sample, Scenario, UnknownName, Variable, gibbs,
 }
 import ./model { Problem }
-import ./networks { Numbers, yes_no }
-
-fn faults(count: Size) -> List<Text> { List.filled_by(count, n => "fault {n}") }
+import ./networks { Numbers, faults, yes_no }
 
 fn hundred_faults() -> Problem {
   var problem = Problem { variables: [] }

@@ -6,7 +6,7 @@ import causes { ChainOptions, Network, Sample, Scenario, TrapWarning, gibbs, tra
 import ./model { Problem, random_problem }
 import ./networks { alarm, two_faults, yes_no }
 
-fn chain(
+pub fn chain(
   scenario: Scenario,
   seed: Int,
   groups: List<List<Text>>,
@@ -16,7 +16,7 @@ fn chain(
   gibbs(scenario, 10_000, () => rng.float(), ChainOptions { groups, start })
 }
 
-fn expect_chances(sample: Sample, exact: [(Str, F64)]) {
+pub fn expect_chances(sample: Sample, exact: [(Str, F64)]) {
   for (name, chance) in exact {
     expect sample.estimate(name, "yes").chance.is_near(chance, 0.03)
   }

@@ -48,6 +48,8 @@ pub fn two_faults(symptom_chances: [F64] = [0.001, 0.9, 0.9, 0.9]) -> Scenario {
   Scenario(Network(variables), observed)
 }
 
+pub fn faults(count: Size) -> List<Text> { List.filled_by(count, n => "fault {n}") }
+
 // An alarm is "yes" exactly when any of the faults is.
 pub fn alarm(faults: List<Text>) -> Variable {
   yes_no("alarm", faults, [0.0] + List.filled(2.pow(faults.size) - 1, 1.0))

@@ -1,0 +1,65 @@
+// Suggests groups for a chain. Variables hold each other in place through a table that they share,
+// so each table's free variables are redrawn together, or in pairs if that would cost too much.
+
+import ./group { count_combinations }
+import ./network { Network }
+import ./scenario { Scenario }
+
+const max_combinations = 256
+
+pub fn suggest_groups(scenario: Scenario) -> List<List<Text>> {
+  network = scenario.network.value
+  is_loose = scenario.find_loose()
+  var candidates = Set<List<Size>>()
+  for position in 0..network.nodes.size {
+    if scenario.uses_table(position) and not is_loose[position] {
+      candidates.extend(candidates_from(network, family_of(scenario, position)))
+    }
+  }
+
+  outermost(candidates.into_list(), network.nodes.size).map(members => network.names_of(members))
+}
+
+// Returns the free ones among a variable and its parents. They're sorted, so that candidates with
+// the same members are equal.
+fn family_of(scenario: Scenario, position: Size) -> List<Size> {
+  parents = scenario.network.nodes[position].parents.map(parent => parent.position)
+  (parents + [position]).filter(member => scenario.roles[member] is :free).sorted()
+}
+
+fn candidates_from(network: Network, family: [Size]) -> List<List<Size>> {
+  if family.size < 2 { return [] }
+  if is_small(network, family) { return [family] }
+
+  var pairs = List<List<Size>>()
+  for index, first in family {
+    for second in family[index + 1..] {
+      if is_small(network, [first, second]) { pairs.push([first, second]) }
+    }
+  }
+
+  pairs
+}
+
+fn is_small(network: Network, members: [Size]) -> Bool {
+  count_combinations(network, members, max_combinations) is not none
+}
+
+// Drops each candidate that lies wholly inside a larger one.
+fn outermost(candidates: [List<Size>], variable_count: Size) -> List<List<Size>> {
+  var candidates_with = List.filled(variable_count, List<Size>())
+  for index, candidate in candidates {
+    for member in candidate { candidates_with[member].push(index) }
+  }
+
+  candidates.filter(inner => {
+    // Any member would do, but a common cause can be in nearly every candidate.
+    rarest =
+      inner.min_by(member => candidates_with[member].size) else panic("a candidate has members")
+    not candidates_with[rarest].any(index => lies_inside(inner, candidates[index]))
+  })
+}
+
+fn lies_inside(inner: [Size], outer: [Size]) -> Bool {
+  inner.size < outer.size and inner.all(member => outer.has(member))
+}
