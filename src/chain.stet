@@ -80,18 +80,18 @@ pub fn run<E>(
   Sample(scenario, draws, :chain)
 }
 
-// How every sweep of a chain treats the variables.
-data Plan { is_loose: List<Bool>, groups: List<Group>, is_grouped: List<Bool> }
+// How every sweep of a chain treats the variables. One is alone if it's free and in no group.
+data Plan { is_loose: List<Bool>, groups: List<Group>, is_alone: List<Bool> }
 
 fn Plan.new(scenario: Scenario, named_groups: [List<Text>]) -> Plan {
   is_loose = scenario.find_loose()
   groups = find_groups(scenario, is_loose, named_groups)
-  var is_grouped = List.filled(is_loose.size, false)
+  var is_alone = scenario.roles.map(role => role is :free)
   for group in groups {
-    for member in group.members { is_grouped[member] = true }
+    for member in group.members { is_alone[member] = false }
   }
 
-  Plan { is_loose, groups, is_grouped }
+  Plan { is_loose, groups, is_alone }
 }
 
 fn sweep<E>(scenario: Scenario, plan: Plan, edit states: [Size], random: fn() -> F64 fails E) {
@@ -104,7 +104,7 @@ fn sweep<E>(scenario: Scenario, plan: Plan, edit states: [Size], random: fn() ->
     group.redraw(scenario.network.value, edit states, random(), edit weights)
   }
 
-  for position, role in scenario.roles {
+  for position, is_alone in plan.is_alone {
     // Only a loose variable that's still to come can be at odds with its parents.
     invariant is_possible_midway(scenario, is_loose, states, position)
 
@@ -114,7 +114,7 @@ fn sweep<E>(scenario: Scenario, plan: Plan, edit states: [Size], random: fn() ->
       // Its parents come earlier, so they already have the states that this sweep leaves them in.
       states[position] = choose(scenario.network.nodes[position].chances(states), random())
       proof only_neighbors_matter(scenario, is_loose, before, states, position)
-    } else if role is :free and not plan.is_grouped[position] {
+    } else if is_alone {
       redraw(scenario, is_loose, edit states, position, random(), edit weights)
     }
   }
