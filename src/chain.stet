@@ -4,8 +4,8 @@
 // their neighbor could hold them in place. So they ignore it, and it's drawn afresh by its table.
 
 import ./choice { choose, choose_by_logs }
-import ./group { Group, find_groups }
-import ./network { Node, only_parents_select_the_row }
+import ./group { Group, differ_only_in, find_groups }
+import ./network { Node, changed, only_parents_select_the_row, table_allows }
 import ./sample { Count, Draw, Sample }
 import ./scenario { Role, Scenario }
 import ./start
@@ -84,6 +84,8 @@ pub fn run<E>(
 data Plan { is_loose: List<Bool>, groups: List<Group>, is_alone: List<Bool> }
 
 fn Plan.new(scenario: Scenario, named_groups: [List<Text>]) -> Plan {
+  claim if succeeds { result.suits(scenario) }
+
   is_loose = scenario.find_loose()
   groups = find_groups(scenario, is_loose, named_groups)
   var is_alone = scenario.roles.map(role => role is :free)
@@ -95,13 +97,17 @@ fn Plan.new(scenario: Scenario, named_groups: [List<Text>]) -> Plan {
 }
 
 fn sweep<E>(scenario: Scenario, plan: Plan, edit states: [Size], random: fn() -> F64 fails E) {
-  proved require scenario.marks_the_loose(plan.is_loose), scenario.allows(states)
+  proved require plan.suits(scenario), scenario.allows(states)
   claim if succeeds { scenario.allows(states) }
 
   is_loose = plan.is_loose
   var weights = List<F64>()
   for group in plan.groups {
+    invariant is_possible_midway(scenario, is_loose, states, 0)
+
+    spec before = states
     group.redraw(scenario.network.value, edit states, random(), edit weights)
+    proof only_its_tables_matter(scenario, is_loose, before, states, group)
   }
 
   for position, is_alone in plan.is_alone {
@@ -193,12 +199,11 @@ spec fn uses_a_zero(node: Node, role: Role) -> Bool {
   }
 }
 
-spec fn changed(states: [Size], position: Int, state: Size) -> [Size] {
-  if 0 <= position < states.size {
-    states[..position] + [state] + states[position + 1..]
-  } else {
-    states
-  }
+spec fn Plan.suits(self, scenario: Scenario) -> Bool {
+  scenario.marks_the_loose(@is_loose)
+    and (every group in @groups { group.suits(scenario, @is_loose) })
+    and @is_alone.size == scenario.roles.size
+    and every position, role in scenario.roles { role is :free or not @is_alone[position] }
 }
 
 // Whether a case is possible once a sweep has passed `done` variables. The loose ones that are
@@ -231,10 +236,6 @@ spec fn is_possible_around(
   }
 }
 
-spec fn table_allows(nodes: [Node], states: [Size], position: Int) -> Bool {
-  0 <= position < min(nodes.size, states.size) and nodes[position].allows(states, states[position])
-}
-
 // A change to one free variable can only be ruled out by its own table or a child's, and a loose
 // variable's children are all forced or still to come.
 proof fn only_neighbors_matter(
@@ -256,6 +257,26 @@ proof fn only_neighbors_matter(
 
   prove every other, state in after {
     (other > position and is_loose[other]) or scenario.allows_at(after, other, state)
+  } by {
+    only_parents_select_the_row(scenario.network.nodes[other].parents, before, after)
+  }
+}
+
+// In the same way, a change to a group's members can only be ruled out by the group's tables, or by
+// those of loose variables, which are all still to come.
+proof fn only_its_tables_matter(
+  scenario: Scenario,
+  is_loose: [Bool],
+  before: [Size],
+  after: [Size],
+  group: Group,
+) {
+  require is_possible_midway(scenario, is_loose, before, 0), group.suits(scenario, is_loose)
+  require differ_only_in(group.members, before, after), group.allows(scenario.network.value, after)
+  claim is_possible_midway(scenario, is_loose, after, 0)
+
+  prove every other, state in after {
+    is_loose[other] or scenario.allows_at(after, other, state)
   } by {
     only_parents_select_the_row(scenario.network.nodes[other].parents, before, after)
   }

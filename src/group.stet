@@ -2,7 +2,7 @@
 // several of them without passing through the unlikely or impossible ones between.
 
 import ./choice { BadRandomNumber, choose_by_logs }
-import ./network { Network, UnknownName }
+import ./network { Network, UnknownName, changed, table_allows }
 import ./scenario { Scenario }
 
 const max_combinations = 65_536
@@ -27,6 +27,10 @@ pub GroupTooLarge is Shown {
 // Returns the groups that have two or more members, in the order given.
 pub fn find_groups(scenario: Scenario, is_loose: [Bool], named: [List<Text>]) -> List<Group>
     fails UnknownName | GroupTooLarge {
+  claim if succeeds {
+    every group in result { group.suits(scenario, is_loose) }
+  }
+
   var groups = List<Group>()
   for names in named {
     members = find_members(scenario, is_loose, names)
@@ -42,6 +46,10 @@ pub fn find_groups(scenario: Scenario, is_loose: [Bool], named: [List<Text>]) ->
 
 fn find_members(scenario: Scenario, is_loose: [Bool], names: [Text]) -> List<Size>
     fails UnknownName {
+  claim if succeeds {
+    every member in result { scenario.roles.get(member) == :free }
+  }
+
   var members = Set<Size>()
   for name in names {
     position = scenario.network.position_of(name)
@@ -53,11 +61,12 @@ fn find_members(scenario: Scenario, is_loose: [Bool], names: [Text]) -> List<Siz
 
 // Returns the members, and those of their children that are neither forced nor loose.
 fn find_tables(scenario: Scenario, is_loose: [Bool], members: [Size]) -> List<Size> {
+  claim covers(result, scenario, is_loose, members)
+
   var tables = Set.of(members)
   for member in members {
-    for child in scenario.network.nodes[member].children {
-      if scenario.uses_table(child) and not is_loose[child] { tables.add(child) }
-    }
+    children = scenario.network.nodes[member].children
+    tables.extend(children.filter(child => scenario.uses_table(child) and not is_loose[child]))
   }
 
   tables.into_list()
@@ -83,9 +92,21 @@ pub fn Group.redraw(
   number: F64,
   edit weights: List<F64>,
 ) fails BadRandomNumber {
+  claim if succeeds {
+    differ_only_in(@members, old states, states) and @allows(network, states)
+  }
+
   weights.clear()
   var heaviest = -F64.infinity()
   for combination in 0..@combination_count {
+    invariant weights.size == combination and differ_only_in(@members, old states, states)
+    invariant every tried, weight in weights {
+      if weight.is_finite() {
+        @allows(network, assigned(network, @members, old states, tried))
+      }
+    }
+
+    proof assigning_overwrites(network, @members, old states, states, combination)
     @assign(network, edit states, combination)
     log_weight = @log_chance(network, states) else -F64.infinity()
     heaviest = max(heaviest, log_weight)
@@ -93,13 +114,20 @@ pub fn Group.redraw(
   }
 
   // The combination that the members had is possible, so `heaviest` is finite.
-  @assign(network, edit states, choose_by_logs(edit weights, heaviest, number))
+  chosen = choose_by_logs(edit weights, heaviest, number)
+  proof assigning_overwrites(network, @members, old states, states, chosen)
+  @assign(network, edit states, chosen)
 }
 
 // Combinations are numbered as a table's rows are, with the last member changing fastest.
 fn Group.assign(self, network: Network, edit states: [Size], combination: Size) {
+  claim states == assigned(network, @members, old states, combination)
+
   var rest = combination
-  for member in reverse @members {
+  for index, member in reverse @members {
+    invariant assigned(network, @members[..index], states, rest)
+      == assigned(network, @members, old states, combination)
+
     state_count = network.nodes[member].variable.states.size
     states[member] = rest % state_count
     rest /= state_count
@@ -109,10 +137,82 @@ fn Group.assign(self, network: Network, edit states: [Size], combination: Size) 
 // Returns the logarithm of the part of a case's chance that depends on the members, or none if
 // that's zero.
 fn Group.log_chance(self, network: Network, states: [Size]) -> F64? {
+  claim (result is not none) == @allows(network, states)
+
   var total = 0.0
   for position in @tables {
     total += try network.nodes[position].log_chance(states, states[position])
   }
 
   total
+}
+
+// The rest is only for proofs.
+
+// Whether the members are free, and no table that has a say in their states is left out.
+pub spec fn Group.suits(self, scenario: Scenario, is_loose: [Bool]) -> Bool {
+  covers(@tables, scenario, is_loose, @members)
+    and every member in @members { scenario.roles.get(member) == :free }
+}
+
+spec fn covers(tables: [Size], scenario: Scenario, is_loose: [Bool], members: [Size]) -> Bool {
+  nodes = scenario.network.nodes
+  every member in members {
+    member < nodes.size and tables.has(member) and every child in nodes[member].children {
+      scenario.roles.get(child) is some(:forced(_))
+        or is_loose.get(child) == true
+        or tables.has(child)
+    }
+  }
+}
+
+pub spec fn Group.allows(self, network: Network, states: [Size]) -> Bool {
+  every position in @tables { table_allows(network.nodes, states, position) }
+}
+
+pub spec fn differ_only_in(members: [Size], a: [Size], b: [Size]) -> Bool {
+  a.size == b.size and every position, state in a {
+    b[position] == state or any member in members { member == position }
+  }
+}
+
+// A case in which the members have been given one of their combinations.
+spec fn assigned(network: Network, members: [Size], states: [Size], combination: Size) -> [Size] {
+  claim differ_only_in(members, states, result)
+  decreases members.size
+
+  last = members.last() else return states
+  state_count = network.state_count(last)
+  earlier = members[..members.size - 1]
+  assigned(
+    network,
+    earlier,
+    changed(states, last, combination % state_count),
+    combination / state_count,
+  )
+}
+
+// It makes no difference which combinations were tried before.
+proof fn assigning_overwrites(
+  network: Network,
+  members: [Size],
+  a: [Size],
+  b: [Size],
+  combination: Size,
+) {
+  require differ_only_in(members, a, b)
+  claim assigned(network, members, a, combination) == assigned(network, members, b, combination)
+  decreases members.size
+
+  if members.last() is some(last) {
+    state_count = network.state_count(last)
+    state = combination % state_count
+    assigning_overwrites(
+      network,
+      members[..members.size - 1],
+      changed(a, last, state),
+      changed(b, last, state),
+      combination / state_count,
+    )
+  }
 }

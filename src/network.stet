@@ -30,6 +30,9 @@ pub type Network {
   // Every variable can be found by its name.
   claim every node in @nodes { @positions.has(node.variable.name) }
 
+  // Every variable has a state.
+  claim every node in @nodes { node.variable.states.size > 0 }
+
   // Different states have different names.
   claim every node in @nodes { are_distinct(node.variable.states) }
 
@@ -131,7 +134,7 @@ fn parents_first(variables: [Variable]) -> List<u32> fails InvalidVariable {
 
 fn Network.add(edit self, variable: Variable) fails InvalidVariable {
   proved require every row in variable.table { row.size == variable.states.size }
-  proved require are_distinct(variable.states)
+  proved require variable.states.size > 0, are_distinct(variable.states)
 
   name = variable.name
   var parents = List<Parent>(), row_count = 1
@@ -239,6 +242,22 @@ pub spec fn Node.allows(self, states: [Size], state: Int) -> Bool {
   row = row_of(@parents, states)
   table = @variable.table
   0 <= row < table.size and 0 <= state < table[row].size and table[row][state] > 0.0
+}
+
+internal spec fn Network.state_count(self, position: Size) -> Size {
+  if position < @nodes.size { @nodes[position].variable.states.size } else { 1 }
+}
+
+pub spec fn table_allows(nodes: [Node], states: [Size], position: Int) -> Bool {
+  0 <= position < min(nodes.size, states.size) and nodes[position].allows(states, states[position])
+}
+
+pub spec fn changed(states: [Size], position: Int, state: Size) -> [Size] {
+  if 0 <= position < states.size {
+    states[..position] + [state] + states[position + 1..]
+  } else {
+    states
+  }
 }
 
 // The logarithm of a state's share of the row that the parents select in the user's table.
