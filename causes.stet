@@ -105,5 +105,7 @@ pub fn trap_warning(scenario: Scenario) -> TrapWarning? {
 // parents, or each pair of those if they have over 256 combinations of states. A group is left out
 // if it has one member, still has over 256 combinations, or lies inside another.
 pub fn suggest_groups(scenario: Scenario) -> List<List<Text>> {
+  claim every names in result { names.size >= 2 and group.fits(scenario, names, 256) }
+
   suggestions.suggest_groups(scenario)
 }

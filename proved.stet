@@ -1,7 +1,7 @@
 // This file is only here for its proofs, which go from the names that a user gives to what they
 // read back.
 
-import ./causes { ChainOptions, Count, Network, Sample, Scenario }
+import ./causes { ChainOptions, Count, GroupTooLarge, Network, Sample, Scenario, UnknownName }
 
 pub type Method = forward | weighted | gibbs(ChainOptions)
 pub data OutOfNumbers {}
@@ -46,6 +46,14 @@ pub fn only_force(
   }
 
   draw(Scenario(network, [], forced), method, count, edit numbers)
+}
+
+// A scenario's suggested groups are never refused for that scenario.
+pub fn follow_suggestions(scenario: Scenario, count: Count, edit numbers: List<F64>) -> Sample {
+  claim not (fails GroupTooLarge) and not (fails UnknownName)
+
+  options = ChainOptions { groups: causes.suggest_groups(scenario) }
+  draw(scenario, :gibbs(options), count, edit numbers)
 }
 
 fn draw(scenario: Scenario, method: Method, count: Count, edit numbers: List<F64>) -> Sample {

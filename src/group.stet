@@ -31,6 +31,8 @@ pub fn find_groups(scenario: Scenario, is_loose: [Bool], named: [List<Text>]) ->
     every group in result { group.suits(scenario, is_loose) }
   }
 
+  claim if every names in named { fits(scenario, names, 65_536) } { succeeds }
+
   var groups = List<Group>()
   for names in named {
     members = find_members(scenario, is_loose, names)
@@ -50,8 +52,17 @@ fn find_members(scenario: Scenario, is_loose: [Bool], names: [Text]) -> List<Siz
     every member in result { scenario.roles.get(member) == :free }
   }
 
+  spec network = scenario.network.value
+  claim succeeds == every name in names { network.positions.has(name) }
+  claim if succeeds {
+    combinations(network, result) <= combinations(network, positions_of(network, names))
+  }
+
   var members = Set<Size>()
-  for name in names {
+  for index, name in names {
+    invariant combinations(network, members.keys())
+      <= combinations(network, positions_of(network, names)[..index])
+
     position = scenario.network.position_of(name)
     if scenario.roles[position] is :free and not is_loose[position] { members.add(position) }
   }
@@ -74,8 +85,16 @@ fn find_tables(scenario: Scenario, is_loose: [Bool], members: [Size]) -> List<Si
 
 // Returns the number of combinations of some variables' states, or none if it's over the limit.
 pub fn count_combinations(network: Network, positions: [Size], limit: Size) -> Size? {
+  claim if result is some(found) { found == combinations(network, positions) }
+  claim if limit >= 1 {
+    (result is none) == (combinations(network, positions) > limit)
+  }
+
   var count = 1
-  for position in positions {
+  for index, position in positions {
+    invariant count == combinations(network, positions[..index])
+
+    proof more_variables_have_more_combinations(network, positions, index + 1)
     count *= network.nodes[position].variable.states.size
     if count > limit { return none }
   }
@@ -148,6 +167,33 @@ fn Group.log_chance(self, network: Network, states: [Size]) -> F64? {
 }
 
 // The rest is only for proofs.
+
+// Whether these all name variables, which have at most `limit` combinations of states.
+pub spec fn fits(scenario: Scenario, names: [Text], limit: Int) -> Bool {
+  network = scenario.network.value
+  (every name in names { network.positions.has(name) })
+    and combinations(network, positions_of(network, names)) <= limit
+}
+
+pub spec fn positions_of(network: Network, names: [Text]) -> [Size] {
+  names.map(name => network.positions.get(name) else 0)
+}
+
+pub spec fn combinations(network: Network, positions: [Size]) -> Int {
+  claim result >= 1
+
+  last = positions.last() else return 1
+  combinations(network, positions[..positions.size - 1]) * network.state_count(last)
+}
+
+proof fn more_variables_have_more_combinations(network: Network, positions: [Size], count: Int) {
+  require 0 <= count <= positions.size
+  claim combinations(network, positions[..count]) <= combinations(network, positions)
+
+  if count < positions.size {
+    more_variables_have_more_combinations(network, positions[..positions.size - 1], count)
+  }
+}
 
 // Whether the members are free, and no table that has a say in their states is left out.
 pub spec fn Group.suits(self, scenario: Scenario, is_loose: [Bool]) -> Bool {

@@ -28,7 +28,9 @@ pub type Network {
   }
 
   // Every variable can be found by its name.
-  claim every node in @nodes { @positions.has(node.variable.name) }
+  claim every position, node in @nodes {
+    @positions.get(node.variable.name) is some(found) and found == position
+  }
 
   // Every variable has a state.
   claim every node in @nodes { node.variable.states.size > 0 }
@@ -91,6 +93,10 @@ pub fn Network.new(variables: [Variable], tolerance: Tolerance = 1e-6) -> Networ
         and network.positions.has(variables[added].name)
     }
 
+    invariant every later in done..order.size {
+      if variables.get(order[later]) is some(waiting) { not network.positions.has(waiting.name) }
+    }
+
     variable = variables[index]
     if variable.flaw(tolerance) is some(flaw) { fail InvalidVariable { name: variable.name, flaw } }
     network.add(variable)
@@ -113,6 +119,12 @@ fn parents_first(variables: [Variable]) -> List<u32> fails InvalidVariable {
     }
   }
 
+  claim if succeeds {
+    every later in 0..result.size {
+      every earlier in 0..later { result[earlier] != result[later] }
+    }
+  }
+
   var indexes = Map<Text, Int>()
   for index, variable in variables {
     if indexes.has(variable.name) {
@@ -127,14 +139,19 @@ fn parents_first(variables: [Variable]) -> List<u32> fails InvalidVariable {
       else fail InvalidVariable { name: variable.name, flaw: :unknown_parent(parent) }
   }))
 
-  graph.Graph.of_lists(parent_indexes).reverse_toposort() catch cycle {
+  order = graph.Graph.of_lists(parent_indexes).reverse_toposort() catch cycle {
     fail InvalidVariable { name: variables[cycle.nodes[0]].name, flaw: :own_ancestor }
   }
+
+  // It lists every index, and so has no room for a repeat.
+  proof has_no_repeats(order)
+  order
 }
 
 fn Network.add(edit self, variable: Variable) fails InvalidVariable {
   proved require every row in variable.table { row.size == variable.states.size }
   proved require variable.states.size > 0, are_distinct(variable.states)
+  proved require not @positions.has(variable.name)
 
   name = variable.name
   var parents = List<Parent>(), row_count = 1
@@ -191,6 +208,9 @@ internal fn Network.position_of(self, variable: Str) -> Size fails UnknownName {
 }
 
 internal fn Network.names_of(self, positions: [Size]) -> List<Text> {
+  claim result.size == positions.size
+  claim every index, name in result { @positions.get(name) == positions[index] }
+
   positions.map(position => @nodes[position].variable.name)
 }
 
@@ -292,6 +312,18 @@ pub proof fn only_parents_select_the_row(parents: [Parent], a: [Size], b: [Size]
   if parents.size > 0 {
     only_parents_select_the_row(parents[..parents.size - 1], a, b)
   }
+}
+
+proof fn has_no_repeats(order: [u32]) {
+  require every index in 0..order.size {
+    any listed in order { Int(listed) == index }
+  }
+
+  claim every later in 0..order.size {
+    every earlier in 0..later { order[earlier] != order[later] }
+  }
+
+  pigeonhole(range_list(0, order.size), index => index, order.map(listed => Int(listed)))
 }
 
 spec fn are_named(nodes: [Node], parents: [Parent], names: [Text]) -> Bool {

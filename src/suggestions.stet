@@ -1,23 +1,34 @@
 // Suggests groups for a chain. Variables hold each other in place through a table that they share,
 // so each table's free variables are redrawn together, or in pairs if that would cost too much.
 
-import ./group { count_combinations }
+import ./group { combinations, count_combinations, fits, positions_of }
 import ./network { Network }
 import ./scenario { Scenario }
 
 const max_combinations = 256
 
 pub fn suggest_groups(scenario: Scenario) -> List<List<Text>> {
+  claim every names in result { names.size >= 2 and fits(scenario, names, 256) }
+
   network = scenario.network.value
   is_loose = scenario.find_loose()
   var candidates = Set<List<Size>>()
   for position in 0..network.nodes.size {
+    invariant every members in candidates {
+      members.size >= 2 and combinations(network, members) <= 256
+    }
+
     if scenario.uses_table(position) and not is_loose[position] {
       candidates.extend(candidates_from(network, family_of(scenario, position)))
     }
   }
 
-  outermost(candidates.into_list(), network.nodes.size).map(members => network.names_of(members))
+  groups = outermost(candidates.into_list(), network.nodes.size)
+  groups.map(members => {
+    names = network.names_of(members)
+    prove positions_of(network, names) == members
+    names
+  })
 }
 
 // Returns the free ones among a variable and its parents. They're sorted, so that candidates with
@@ -28,6 +39,8 @@ fn family_of(scenario: Scenario, position: Size) -> List<Size> {
 }
 
 fn candidates_from(network: Network, family: [Size]) -> List<List<Size>> {
+  claim every members in result { members.size >= 2 and combinations(network, members) <= 256 }
+
   if family.size < 2 { return [] }
   if is_small(network, family) { return [family] }
 
@@ -47,6 +60,8 @@ fn is_small(network: Network, members: [Size]) -> Bool {
 
 // Drops each candidate that lies wholly inside a larger one.
 fn outermost(candidates: [List<Size>], variable_count: Size) -> List<List<Size>> {
+  claim every kept in result { candidates.has(kept) }
+
   var candidates_with = List.filled(variable_count, List<Size>())
   for index, candidate in candidates {
     for member in candidate { candidates_with[member].push(index) }
