@@ -55,7 +55,7 @@ that reads from a list might, so does the call.
 |-|-|-|
 | `forward(scenario, attempts, random)` | Draws whole cases, and keeps those that agree with the evidence. | There's no evidence, or it's common. |
 | `weighted(scenario, attempts, random)` | Fills in the evidence, and weights each case by how likely it makes that. Impossible cases are left out. | The evidence is rare, but its causes aren't. |
-| `gibbs(scenario, count, random, options)` | Makes each case from the last, by redrawing one variable at a time given its neighbors. | There's a lot of evidence, or its cause is rare. But rare causes don't compete to explain it, and no unknown cause has many unobserved effects that lead to evidence. |
+| `gibbs(scenario, count, random, options)` | Makes each case from the last, by redrawing one variable or group at a time given its neighbors. | There's a lot of evidence, or its cause is rare. But rare causes that compete to explain it share a group, and no unknown cause has many unobserved effects that lead to evidence. |
 
 A variable is *free* if you neither observed nor forced it. It's also *loose* if no observed
 variable can be reached from it by going from parent to child, without entering a forced variable.
@@ -66,16 +66,60 @@ never hold a chain in place.
 `gibbs` returns a warning beside its sample if a table in use has a zero. A chain may then be unable
 to reach some possible cases, and its estimates can be wrong however long it runs.
 `trap_warning(scenario)` tells you that in advance. For the warning alone, an entry under 10^-15,
-such as 1 − 0.7 − 0.3, counts as a zero. It's a positive chance for everything else.
+such as 1 − 0.7 − 0.3, counts as a zero. It's a positive chance for everything else. The warning is
+the same whatever the groups, since they needn't cure every trap.
 
 You can leave out `options`, or pass a `ChainOptions`:
 
 | Option | Default | Meaning |
 |-|-|-|
-| `burn_in` | 1,000 | Sweeps that are thrown away at first. A sweep redraws each free variable once. |
+| `burn_in` | 1,000 | Sweeps that are thrown away at first. A sweep redraws each group once, and then each free variable that's in no group. |
 | `sweeps_per_case` | 1 | Sweeps for each case that's kept. |
 | `start` | `[]` | States to begin in, as in `[("fan", "broken")]`. A search finds the rest. |
 | `start_attempts` | 1,000 | Dead ends after which that search gives up. A network of many parts may need a few for each. |
+| `groups` | `[]` | Variables to redraw together, as in `[["f", "g"], ["g", "h"]]`. |
+
+## Groups
+Say that faults f and g each have a chance of 0.00001, and either would explain four symptoms that
+you observe. An outage has a chance of 0.8 with f and 0.1 without, so its exact chance is 0.45. To
+get from f to g one variable at a time, a chain has to pass through both faults or neither, so it
+typically stays with f and says 0.80. Redrawing them together takes it there in one step:
+
+```stet fragment
+groups = causes.suggest_groups(scenario)  // [["f", "g"]]
+(chain, _) = causes.gibbs(scenario, 10_000, () => rng.float(), causes.ChainOptions { groups })
+f = chain.estimate("f", "yes")            // About 0.5, worth over 5,000 samples.
+outage = chain.estimate("outage", "yes")  // About 0.45.
+```
+
+A group's *members* are the variables that it names, apart from observed, forced and loose ones, so
+one list can serve many scenarios. A repeated name counts once. A group with fewer than two members
+is ignored, though its names still have to be known. Any other can have up to 65,536 combinations of
+states, possible or not. The first bad group is refused, before any random number is used.
+
+A sweep redraws the groups in the order given. A group's members all get their states at once, by
+their exact joint chances given the other variables, as if the loose ones weren't there. Groups may
+overlap, and a shared member is redrawn with each. They change how freely a chain moves, and never
+the chances that it draws by. If one group has all the free variables that aren't loose, the cases
+are independent and follow the exact chances, even with zeros in the tables.
+
+`suggest_groups(scenario)` returns a `List<List<Text>>` that you can read, edit or pass straight on.
+It uses no random numbers, and always gives a scenario the same groups in the same order:
+1. Each variable that's neither forced nor loose has a *family*: itself and its parents, keeping
+   only the free ones.
+2. A family with at most 256 combinations of states is a candidate. For a larger one, each pair of
+   its members is a candidate instead.
+3. Candidates with fewer than two members or over 256 combinations are dropped. Then so are repeats,
+   and any that lies wholly inside another.
+
+**What groups cost.** For every combination of a group's states, a redraw reads an entry from the
+table of each member, and of each of their children that's neither forced nor loose. So each yes/no
+member that you add at least doubles its time, while the rest of the network adds nothing. With a
+sensor for each fault, a group of 8 faults takes about 0.02 ms a sweep. One of 16 takes about 10 ms,
+or two minutes for 10,000 cases and the default burn-in. Suggested groups cost little where they
+don't overlap: for 5,000 copies of f and g, finding them and making 200 sweeps takes 0.3 seconds,
+against 0.2 without. Where each variable has three states and three parents, they can make a chain
+about 30 times as slow.
 
 ## Reading a sample
 | Call | What it gives |
@@ -108,12 +152,11 @@ far its estimates scatter. But a rarer fault may never be drawn, even if your ev
 nearly certain. Its estimate is then 0 with a size of 1, while its effects can get wrong estimates
 with large sizes, as the outage does below.
 
-**A chain can stay with one explanation, with no warning.** Say that faults f and g each have a
-chance of 0.00001, and either would explain four symptoms that you observe. An outage has a chance
-of 0.8 with f and 0.1 without, so its exact chance is 0.45. A typical chain of 10,000 cases never
-leaves f. It says 0.80 with an effective size of about 9,500, since the outage itself keeps
-changing. Other random numbers usually give the same answer. `weighted` usually draws neither fault,
-and says 0.10 with an effective size of 10,000.
+**A chain can stay with one explanation, with no warning.** Take the faults f and g above, whose
+outage has an exact chance of 0.45. Without a group, a typical chain of 10,000 cases never leaves f.
+It says 0.80 with an effective size of about 9,500, since the outage itself keeps changing. Other
+random numbers usually give the same answer. `weighted` usually draws neither fault, and says 0.10
+with an effective size of 10,000.
 
 **A chain can be stuck even if nothing is rare.** Say that half of your customers are parents, and
 each of 20 habits has a chance of 0.9 for a parent and 0.1 for anyone else. You observe a weak clue
@@ -123,9 +166,22 @@ a typical chain of 10,000 cases says 0.92 or 0.12, with an effective size of ove
 warning. `forward` would seldom draw that evidence, but `weighted` gets this right. Without the
 clues the habits are loose, and a chain gets them right too.
 
+**The suggested groups don't free every chain.** Each comes from a single table, so they can't help
+where more variables than that have to change at once.
+- The habits with clues get a group for each habit and its cause. The other 19 habits still hold the
+  cause in place, and a typical chain says 0.92 or 0.12 as before, with no warning.
+- Say that a surge, with a chance of 10^-10, would explain two symptoms, and two faults of 0.00001
+  would explain one each. The surge's exact chance is 0.5. But it's only grouped with one fault at a
+  time, so in a typical chain it never changes, and there's no warning.
+- If b is an exact copy of a, and c of b, and c leads to evidence, the groups {a, b} and {b, c} can
+  never change any of them. That does give the warning.
+
+In the last two, a group of your own with all three gets it right. Look out too for a family with
+over 256 combinations, which only gets pairs, and not even those where a pair has over 256.
+
 To look for a stuck chain, `start` one from each cause that you suspect, and see whether they agree.
-For f and g they say 0.80 and 0.10. Ask about the causes too, since one that never changed has an
-effective size of 1. Neither check can show that nothing was missed.
+For f and g without a group, they say 0.80 and 0.10. Ask about the causes too, since one that never
+changed has an effective size of 1. Neither check can show that nothing was missed.
 
 A tiny chance of 10^-15 or more can hold a chain as a zero does, and gives no warning. A chance
 under about 10^-16 is finer than the random numbers, and may never be drawn at all.
@@ -139,6 +195,7 @@ under about 10^-16 is finer than the random numbers, and may never be drawn at a
 | `BadRandomNumber` | `random` gave a number that's out of range. |
 | `NoCaseFound` | No attempt agreed with the evidence, which is impossible or needs more attempts. |
 | `ImpossibleValues` | `gibbs` showed that the tables rule out the evidence or the start. |
+| `GroupTooLarge` | A group's members, which it names, have over 65,536 combinations of states. |
 
 ## Size and speed
 A sample keeps its cases in memory, at 8 bytes for each variable. In bench/main.stet, 100,000 cases
@@ -154,9 +211,12 @@ an estimate is right. Those are only tested. Of networks and scenarios:
 - A scenario is refused exactly when a name is unknown or a variable is given two different states.
 - The variables that are excused from their tables are exactly those that you forced, and the free
   ones are exactly those that you didn't name.
+- Each suggested group has two or more names, all known, with at most 256 combinations of states. A
+  chain never refuses a scenario's suggested groups. That they're the right ones is only tested.
 
-The rest hold for every call that returns a sample, whatever the tables and the random numbers are.
-The proofs take those numbers from a closure that reads an arbitrary list (proved.stet).
+The rest hold for every call that returns a sample, whatever the tables, the groups and the random
+numbers are. The proofs take those numbers from a closure that reads an arbitrary list
+(proved.stet).
 - Every case has each value that was observed or forced.
 - In every case, each variable that wasn't forced has a state to which its table gives a positive
   chance, given its parents. For the case that a chain starts from, the observed variables' chances
@@ -177,7 +237,13 @@ The proofs take those numbers from a closure that reads an arbitrary list (prove
 ## What's only tested
 - Each state is drawn by the right chance. On random networks with rare chances, each method's draws
   are compared one by one with a plain model's, down to a chance of 10^-10. For `forward`, that's
-  without evidence.
+  without evidence. For `gibbs`, it's both without groups and with random ones.
+- One group of all the variables gives independent cases by the exact chances, on random networks
+  with zeros.
+- The suggested groups are those of the three steps, by a plain model on random networks. A group
+  that's too large or has an unknown name is refused before any random number is used.
+- For 5,000 pairs of rival faults, suggesting groups takes at most five times as long as building
+  the network, and a chain with them at most five times as long as one without.
 - Estimates come close to the exact chances, with observed and forced values. All three methods are
   compared with a listing of every case, on random networks of up to five variables whose chances
   are mild or zero, and with the exact chance of one rare fault. Chains with a warning are left out.

@@ -4,7 +4,10 @@
 
 import random
 
-import causes { ChainOptions, Estimate, Network, Sample, Scenario, forward, gibbs, weighted }
+import causes {
+  ChainOptions, Estimate, Network, Sample, Scenario, forward, gibbs, suggest_groups, weighted,
+}
+import ./groups { chain, expect_chances }
 import ./networks { customers, two_faults, yes_no }
 
 const count = 10_000
@@ -133,4 +136,59 @@ test "whole cases aren't held in place by many effects" {
 
   with_clues = weighted(habits_with_clues(), count, () => rng.float())
   expect with_clues.estimate("habit 0", "yes").chance.is_near(habit_chance, 0.02)
+}
+
+test "the suggested groups free a chain from one of two rare faults" {
+  (sample, _) = chain(rival_faults(), each(0..10), suggest_groups(rival_faults()))
+  expect_chances(sample, [("f", 0.5), ("outage", 0.45)])
+}
+
+test "they don't free a common cause from its many effects" {
+  scenario = habits_with_clues()
+  var misleading = 0
+  for seed in 0..10 {
+    (sample, warning) = chain(scenario, seed, suggest_groups(scenario))
+    expect warning is none
+    habit = sample.estimate("habit 0", "yes")
+    if (habit.chance - habit_chance).abs() > 0.38 and habit.effective_size > 7_000.0 {
+      misleading += 1
+    }
+  }
+
+  expect misleading > 5
+}
+
+test "they don't trade one cause for two that share no table, but a group of all three does" {
+  network = Network([
+    yes_no("surge", [], [1e-10]),
+    yes_no("f", [], [1e-5]),
+    yes_no("g", [], [1e-5]),
+    yes_no("heat", ["surge", "f"], [1e-12, 0.9, 0.9, 0.9]),
+    yes_no("noise", ["surge", "g"], [1e-12, 0.9, 0.9, 0.9]),
+  ])
+
+  scenario = Scenario(network, observed: [("heat", "yes"), ("noise", "yes")])
+  var misleading = 0
+  for seed in 0..10 {
+    (sample, warning) = chain(scenario, seed, suggest_groups(scenario))
+    expect warning is none
+    if sample.estimate("surge", "yes").effective_size == 1.0 { misleading += 1 }
+    expect_chances(chain(scenario, seed, [["surge", "f", "g"]]).0, [("surge", 0.5)])
+  }
+
+  expect misleading > 5
+}
+
+test "they don't get past two exact copies in a row, but a group of all three does" {
+  network = Network([
+    yes_no("coin", [], [0.5]),
+    yes_no("echo", ["coin"], [0.0, 1.0]),
+    yes_no("second echo", ["echo"], [0.0, 1.0]),
+    yes_no("bell", ["second echo"], [0.5, 0.5]),
+  ])
+
+  scenario = Scenario(network, observed: [("bell", "yes")])
+  (sample, warning) = chain(scenario, 1, suggest_groups(scenario))
+  expect sample.estimate("coin", "yes").effective_size == 1.0 and warning is not none
+  expect_chances(chain(scenario, 1, [["coin", "echo", "second echo"]]).0, [("coin", 0.5)])
 }
