@@ -103,6 +103,7 @@ fn sweep<E>(scenario: Scenario, plan: Plan, edit states: [Size], random: fn() ->
   is_loose = plan.is_loose
   var weights = List<F64>()
   for group in plan.groups {
+    // Groups ignore the loose variables, so those have to be drawn after all of them.
     invariant is_possible_midway(scenario, is_loose, states, 0)
 
     spec before = states
@@ -157,7 +158,6 @@ fn redraw(
 
   // The state that the variable had is possible, so `heaviest` is finite.
   states[position] = choose_by_logs(edit weights, heaviest, number)
-  prove states == changed(old states, position, states[position])
   proof only_neighbors_matter(scenario, is_loose, old states, states, position)
 }
 

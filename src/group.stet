@@ -134,7 +134,6 @@ pub fn Group.redraw(
 
   // The combination that the members had is possible, so `heaviest` is finite.
   chosen = choose_by_logs(edit weights, heaviest, number)
-  proof assigning_overwrites(network, @members, old states, states, chosen)
   @assign(network, edit states, chosen)
 }
 
