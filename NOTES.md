@@ -1,7 +1,12 @@
 # Notes
 
 ## Open questions
-None.
+- What should a sample give as its typical case when the tables rule out its likeliest states
+  together? Say that an alarm rings exactly when any of three equally rare faults is there, and it's
+  observed ringing. Each fault is most likely absent, so the winners are an alarm with no fault. The
+  ticket asks for that case, and rule 2 forbids it. Rule 2 is kept: for just those samples,
+  `typical_case()` fails with `NoTypicalCase`. It could give a possible case instead, such as the
+  commonest that was drawn, but a report would then blame a fault that's probably absent.
 
 ## Rules that must always hold
 1. Every case that I get has the values that I observed and the values that I forced.
@@ -25,6 +30,8 @@ None.
     exact chances, even with zeros in the tables.
 11. Rules 1, 2 and 5 hold whatever the groups are.
 12. A scenario's suggested groups are never refused for that scenario.
+13. The same sample always gives me the same typical case.
+14. Asking for the typical case leaves the sample's cases and estimates as they were.
 
 ## Other rules
 - A variable that's both forced into a state and observed in it counts as forced.
@@ -55,3 +62,9 @@ None.
 - A group's members are in the order that it first names them, and `GroupTooLarge` lists them so.
   Another order draws by the same chances, but can give other cases from the same numbers.
 - Redrawing a group uses one random number, however many members it has.
+- For the typical case, a state's total adds up its cases' weights as floats, lightest first. So the
+  same weights tie in whatever order they were drawn, even if the states' estimates differ in their
+  last digits. A weight that's too small to change a total doesn't break a tie.
+- A tie goes to the first state even if that gives `NoTypicalCase` and another wouldn't.
+- Only an entry of exactly 0 rules out a typical case. If several tables do, `NoTypicalCase` names
+  the first in the order that a case prints.
