@@ -36,6 +36,7 @@ pub type BadRandomNumber = choice.BadRandomNumber
 pub type ImpossibleValues = start.ImpossibleValues
 pub type NoCaseFound = sample.NoCaseFound
 pub type GroupTooLarge = group.GroupTooLarge
+pub type NoTypicalCase = sample.NoTypicalCase
 
 // Draws `attempts` cases from the tables, and keeps those that agree with the evidence. They're
 // independent and count equally, but rare evidence leaves few of them.

@@ -32,6 +32,16 @@ pub NoCaseFound is Shown {
   }
 }
 
+// This variable's table gives its likeliest state no chance when its parents are in theirs.
+pub data NoTypicalCase { variable: Text, state: Text }
+
+pub NoTypicalCase is Shown {
+  fn text(self) -> Text {
+    "there's no typical case, since the variable \"{@variable}\" can't be \"{@state}\" "
+      + "when its parents are in their likeliest states"
+  }
+}
+
 pub type Count = Int where it >= 1
 
 // Returns the name of the variable's state in this case.
@@ -118,6 +128,47 @@ fn Sample.is_settled(self, wanted: [Value]) -> Bool {
   roles = @scenario.roles
   wanted.all(value => roles[value.position] is not :free)
     or wanted.any(value => not roles[value.position].admits(value.state))
+}
+
+// Returns the case in which each variable has the state with the greatest total weight, or the
+// first that was declared of those that tie. It needn't have been drawn, and its weight is 1. Each
+// state wins by itself, so a zero in a table can rule them out together, and then this fails.
+pub fn Sample.typical_case(self) -> Case fails NoTypicalCase {
+  states = @likeliest_states()
+  for position, node in @scenario.network.nodes {
+    state = states[position]
+    if @scenario.uses_table(position) and not node.chances(states)[state] > 0.0 {
+      fail NoTypicalCase { variable: node.variable.name, state: node.variable.states[state] }
+    }
+  }
+
+  Case { network: @scenario.network, states, weight: 1.0 }
+}
+
+fn Sample.likeliest_states(self) -> List<Size> {
+  totals = @total_weights()
+  List.filled_by(totals.size, position => match @scenario.roles[position] {
+    :free => Size(totals[position].find_max_by(total => total) else panic("a variable has a state"))
+    :observed(given) | :forced(given) => given
+  })
+}
+
+// Returns the total weight of each state of each variable.
+fn Sample.total_weights(self) -> List<List<F64>> {
+  var totals = @scenario.network.nodes.map(node => List.filled(node.variable.states.size, 0.0))
+
+  // In the order that they were drawn, the same weights could round differently and miss a tie.
+  for index in @lightest_first() {
+    case = @cases[index]
+    for position, state in case.states { totals[position][state] += case.weight }
+  }
+
+  totals
+}
+
+// Returns the indexes of the cases, in order of weight.
+fn Sample.lightest_first(self) -> List<Int> {
+  List.filled_by(@cases.size, index => index).sorted_by(index => @cases[index].weight)
 }
 
 // The rest is only for proofs.

@@ -2,7 +2,7 @@
 
 import causes {
   BadRandomNumber, Conflict, Flaw, GroupTooLarge, ImpossibleValues, InvalidVariable, NoCaseFound,
-  TrapWarning, UnknownName,
+  NoTypicalCase, TrapWarning, UnknownName,
 }
 
 test "a failure says which name or number caused it" {
@@ -18,6 +18,13 @@ test "a failure says which name or number caused it" {
 test "a group that's too large lists its members" {
   refusal = GroupTooLarge { members: ["hour", "place"] }
   expect "{refusal}" == "this group has over 65,536 combinations of states: hour, place"
+}
+
+test "a sample with no typical case says which state is ruled out" {
+  refusal = NoTypicalCase { variable: "alarm", state: "ringing" }
+  expect "{refusal}"
+    == `there's no typical case, since the variable "alarm" can't be "ringing" `
+      + "when its parents are in their likeliest states"
 }
 
 test "a warning lists all of its tables" {
