@@ -135,6 +135,21 @@ pub fn Problem.add_clues(edit self, edit rng: Rng) {
   }
 }
 
+// Adds a variable whose state its parents decide, since otherwise the likeliest states would seldom
+// be impossible together.
+pub fn Problem.add_gate(edit self, edit rng: Rng) {
+  parents = rng.sample(@variables, 3)
+  rows: List<List<F64>> = [[1.0, 0.0], [0.0, 1.0]]
+  @variables.push(Variable {
+    name: "gate",
+    states: ["no", "yes"],
+    parents: parents.map(parent => parent.name),
+    table: worlds(parents).map(_ => rows[rng.below(2)]),
+  })
+
+  if rng.chance(0.3) { @observed.push(("gate", "yes")) }
+}
+
 // Whether a variable is free, and no observed one can be reached from it by going from parent to
 // child without entering a forced one.
 pub fn Problem.is_loose(self, variable: Variable) -> Bool {
@@ -161,6 +176,22 @@ pub fn Problem.posterior(self) -> List<(World, F64)> {
     worlds(@variables).map(world => (world, @chance_of(world))).filter(entry => entry.1 > 0.0)
   total = possible.sum(entry => entry.1)
   possible.map(((world, chance)) => (world, chance / total))
+}
+
+// Gives each variable the first of its states that no other outweighs in these cases.
+pub fn Problem.likeliest_states(self, cases: [Case]) -> World {
+  var world: World = Map()
+  for variable in @variables {
+    totals = variable.states.map(state => {
+      holding = cases.filter(case => case.state(variable.name) == state)
+      holding.map(case => case.weight).sorted().sum()
+    })
+
+    winner = totals.find_where(total => totals.all(other => other <= total))
+    world[variable.name] = variable.states[winner else panic("some total is the greatest")]
+  }
+
+  world
 }
 
 pub fn has_all(world: World, values: [(Text, Text)]) -> Bool {

@@ -3,7 +3,8 @@
 import random
 
 import causes {
-  ChainOptions, ImpossibleValues, NoCaseFound, Sample, forward, gibbs, trap_warning, weighted,
+  ChainOptions, ImpossibleValues, NoCaseFound, NoTypicalCase, Sample, forward, gibbs, trap_warning,
+  weighted,
 }
 import ./model { Problem, borrowed, has_all, random_problem }
 
@@ -141,6 +142,28 @@ test "an estimate is its cases' share of the weight, and its size is from 1 to t
 
     variable = try rng.choice(problem.variables)
     event.push((variable.name, try rng.choice(variable.states)))
+  }
+}
+
+test "a typical case has the likeliest states, and is refused just when they're impossible" (
+  seed: u32,
+  method: Method,
+) {
+  var rng = random.new(seed)
+  var problem = random_problem(edit rng, has_zeros: rng.chance(0.3))
+  problem.add_gate(edit rng)
+  if rng.chance(0.5) { problem.add_clues(edit rng) }
+  if rng.chance(0.2) { problem.make_rare(edit rng) }
+
+  // Small samples have the most ties, and the most winners that don't fit together.
+  for count in 1..=12 {
+    sample = draw(method, problem, count, () => rng.float()) else continue
+    likeliest = problem.likeliest_states(sample.cases)
+    if problem.chance_of(likeliest) > 0.0 {
+      expect problem.world_of(sample.typical_case()) == likeliest
+    } else {
+      expect sample.typical_case() fails NoTypicalCase { .. }
+    }
   }
 }
 
