@@ -24,8 +24,11 @@ fn time<E>(label: Str, draw: fn() -> Sample fails E) {
   drawn = Clock.monotonic()
   estimate = sample.estimate("v0", "low")
   estimated = Clock.monotonic()
+  typical = sample.typical_case()
+  summed_up = Clock.monotonic()
   Console.print("{label}: {sample.cases.size} cases in {drawn - began}")
   Console.print("  {estimate} in {estimated - drawn}")
+  Console.print("  a typical case with v0={typical.state("v0")} in {summed_up - estimated}")
 }
 
 fn main() {
