@@ -4,6 +4,7 @@
 import ./causes { ChainOptions, Count, GroupTooLarge, Network, Sample, Scenario, UnknownName }
 
 pub type Method = forward | weighted | gibbs(ChainOptions)
+pub type WhichCase = drawn(Size) | typical
 pub data OutOfNumbers {}
 
 // Whatever the random numbers are, every case has each value that was observed or forced.
@@ -14,7 +15,7 @@ pub fn read_back(
   method: Method,
   count: Count,
   edit numbers: List<F64>,
-  case_index: Size,
+  which: WhichCase,
   variable: Str,
 ) -> Text {
   claim if succeeds {
@@ -30,7 +31,10 @@ pub fn read_back(
   }
 
   sample = draw(Scenario(network, observed, forced), method, count, edit numbers)
-  sample.cases[case_index].state(variable)
+  match which {
+    :drawn(index) => sample.cases[index].state(variable)
+    :typical => sample.typical_case().state(variable)
+  }
 }
 
 // However unlikely the forced values are, no case is dropped or counts for less because of them.

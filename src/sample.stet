@@ -134,6 +134,17 @@ fn Sample.is_settled(self, wanted: [Value]) -> Bool {
 // first that was declared of those that tie. It needn't have been drawn, and its weight is 1. Each
 // state wins by itself, so a zero in a table can rule them out together, and then this fails.
 pub fn Sample.typical_case(self) -> Case fails NoTypicalCase {
+  claim if succeeds {
+    @are_likeliest(result.states, @lightest_first()) and result.weight == 1.0
+  }
+
+  // Like a case that was drawn, it has the given values and is possible.
+  claim if succeeds {
+    identical(result.network, @scenario.network) and @scenario.allows(result.states)
+  }
+
+  claim fails == not @scenario.allows(@likeliest_states())
+
   states = @likeliest_states()
   for position, node in @scenario.network.nodes {
     state = states[position]
@@ -146,6 +157,8 @@ pub fn Sample.typical_case(self) -> Case fails NoTypicalCase {
 }
 
 fn Sample.likeliest_states(self) -> List<Size> {
+  claim @are_likeliest(result, @lightest_first())
+
   totals = @total_weights()
   List.filled_by(totals.size, position => match @scenario.roles[position] {
     :free => Size(totals[position].find_max_by(total => total) else panic("a variable has a state"))
@@ -155,28 +168,47 @@ fn Sample.likeliest_states(self) -> List<Size> {
 
 // Returns the total weight of each state of each variable.
 fn Sample.total_weights(self) -> List<List<F64>> {
+  claim @are_totals(result, @lightest_first())
+
   var totals = @scenario.network.nodes.map(node => List.filled(node.variable.states.size, 0.0))
 
   // In the order that they were drawn, the same weights could round differently and miss a tie.
-  for index in @lightest_first() {
-    case = @cases[index]
-    for position, state in case.states { totals[position][state] += case.weight }
+  order = @lightest_first()
+  for done, index in order {
+    invariant @are_totals(totals, order[..done])
+
+    @cases[index].add_weight_to(edit totals)
   }
 
   totals
 }
 
+fn Case.add_weight_to(self, edit totals: [List<F64>]) {
+  claim every position, before in old totals {
+    totals[position].size == before.size and every state, total in before {
+      identical(
+        totals[position][state],
+        if @states.get(position) == state { total + @weight } else { total },
+      )
+    }
+  }
+
+  for position, state in @states { totals[position][state] += @weight }
+}
+
 // Returns the indexes of the cases, in order of weight.
 fn Sample.lightest_first(self) -> List<Int> {
+  claim is_permutation(result, range_list(0, @cases.size))
+
   List.filled_by(@cases.size, index => index).sorted_by(index => @cases[index].weight)
 }
 
 // The rest is only for proofs.
 
-// Whether every case has the scenario's observed and forced values, and a positive chance in the
-// table of each variable that isn't forced.
+// Whether the sample is this scenario's, and every case has its observed and forced values, and a
+// positive chance in the table of each variable that isn't forced.
 pub spec fn Sample.is_consistent_with(self, scenario: Scenario) -> Bool {
-  every case in @cases {
+  identical(@scenario, scenario) and every case in @cases {
     identical(case.network, scenario.network) and scenario.allows(case.states)
   }
 }
@@ -195,6 +227,41 @@ pub spec fn Sample.is_weighted_by_evidence(self, scenario: Scenario) -> Bool {
 
 pub spec fn Sample.is_unweighted(self) -> Bool {
   every case in @cases { case.weight == 1.0 }
+}
+
+// Whether each variable has its observed or forced state, or else the first that no other
+// outweighs.
+spec fn Sample.are_likeliest(self, states: [Size], order: [Int]) -> Bool {
+  states.size == @scenario.roles.size and every position, role in @scenario.roles {
+    role.admits(states[position])
+      and if role is :free {
+        most = @total_weight(order, position, states[position])
+        every state in 0..@scenario.network.nodes[position].variable.states.size {
+          total = @total_weight(order, position, state)
+          not total > most and if total == most { states[position] <= state }
+        }
+      }
+  }
+}
+
+spec fn Sample.are_totals(self, totals: [List<F64>], order: [Int]) -> Bool {
+  totals.size == @scenario.network.nodes.size and every position, node in @scenario.network.nodes {
+    totals[position].size == node.variable.states.size and every state, total in totals[position] {
+      identical(total, @total_weight(order, position, state))
+    }
+  }
+}
+
+// Adds up the weights of the cases in which a variable has a state. `order` has the cases' indexes.
+spec fn Sample.total_weight(self, order: [Int], position: Int, state: Int) -> F64 {
+  last = order.last() else return 0.0
+  earlier = @total_weight(order[..order.size - 1], position, state)
+  case = @cases.get(last) else return earlier
+  if case.states.get(position) is some(own) and own == state {
+    earlier + case.weight
+  } else {
+    earlier
+  }
 }
 
 // Whether an event holds in all of a scenario's possible cases, or in none of them.
