@@ -30,6 +30,7 @@ fn main() {
   sample = causes.weighted(heard, 100_000, () => rng.float())
   broken = sample.estimate("fan", "broken")
   Console.print("{broken.chance.to_fixed(2)}, worth {broken.effective_size.to_fixed(0)} samples")
+  Console.print("{sample.typical_case()}")  // fan=broken, alarm=ringing
 
   // Setting it off yourself leaves the chance at 0.1.
   set_off = Scenario(network, forced: [("alarm", "ringing")])
@@ -127,6 +128,7 @@ about 30 times as slow.
 | `sample.estimate(variable, state)` | An `Estimate`, with a `chance` and an `effective_size`. |
 | `sample.estimate_each(variable)` | Each state's name and estimate. |
 | `sample.estimate_joint([(variable, state), …])` | The estimate that all of these hold together. |
+| `sample.typical_case()` | One case, in which each variable has its likeliest state. It fails if the tables rule that out. |
 | `sample.cases` | The cases. Each has `state(variable)`, and a `weight` that's 1 for the heaviest. |
 
 For `forward`, the effective size is the number of cases that were kept. For `gibbs` it comes from
@@ -140,6 +142,18 @@ estimate gets its own, by the first rule that fits:
 - Otherwise it's the smaller of Kish's and p(1 − p)(Σw)² / Σw²(h − p)². Here p is the estimate, w is
   a case's weight, and h is 1 where the event holds and 0 elsewhere. Where the cases on one side are
   so light that p rounds to 0 or 1, it's Kish's.
+
+## The typical case
+A variable's *likeliest* state is the one with the greatest total weight over the sample's cases. Of
+states that tie, it's the one that was declared first. The typical case has all of those, and a
+weight of 1. It needn't have been drawn, and finding it uses no random numbers.
+
+Each state wins by itself, so together they can be unlikely, or even impossible. Say that an alarm
+rings exactly when any of three equally rare faults is there, and you observe it ringing. Each fault
+has a chance of about 1/3, so the likeliest states are a ringing alarm with no fault. You never get
+a case that your tables rule out, so `typical_case()` fails with `NoTypicalCase`, which names the
+alarm and its state. The estimates still work. That takes a zero in the table of a variable that
+wasn't forced. If a false alarm has any chance at all, you get the alarm with no fault.
 
 ## When an estimate misleads
 A small effective size is a reason for doubt, but a large one doesn't show that an estimate is good.
@@ -196,12 +210,14 @@ under about 10^-16 is finer than the random numbers, and may never be drawn at a
 | `NoCaseFound` | No attempt agreed with the evidence, which is impossible or needs more attempts. |
 | `ImpossibleValues` | `gibbs` showed that the tables rule out the evidence or the start. |
 | `GroupTooLarge` | A group's members, which it names, have over 65,536 combinations of states. |
+| `NoTypicalCase` | A variable's likeliest state has no chance when its parents are in theirs. |
 
 ## Size and speed
 A sample keeps its cases in memory, at 8 bytes for each variable. In bench/main.stet, 100,000 cases
 of 1,000 variables take 800 MB, and about 3 seconds by `weighted` or 8 by `gibbs`. Most of those
 variables are loose, and a chain with none takes about 20. Each estimate reads every case, so
-`estimate_each` takes about 7 seconds for 10,000 states and 100,000 cases.
+`estimate_each` takes about 7 seconds for 10,000 states and 100,000 cases. `typical_case` adds up
+all of the states in one pass, and takes under a millisecond there, or 0.2 seconds in the benchmark.
 
 ## What's proved
 No proof says that a call finishes without a panic, that it finds a case, that a chain moves or that
@@ -233,6 +249,11 @@ numbers are. The proofs take those numbers from a closure that reads an arbitrar
   loose or forced. That it then draws them by the right chances is only tested.
 - An event only counts as settled if it holds in all possible cases or in none. The effective size
   that it then gets is only tested.
+- A typical case has a weight of 1, and each value that was observed or forced. Every other variable
+  has the first of its states that no other outweighs, with each case counted once. That the weights
+  are added lightest first, so that their order can't break a tie, is only tested.
+- That a typical case is possible is checked on every call. It's refused only if the tables rule out
+  those states together.
 
 ## What's only tested
 - Each state is drawn by the right chance. On random networks with rare chances, each method's draws
@@ -263,6 +284,8 @@ numbers are. The proofs take those numbers from a closure that reads an arbitrar
 - A chain follows each of its options, and only gives `ImpossibleValues` when no case is possible.
 - Finding a chain's start takes at most ten times as long as building the network, for a year of
   daily variables with 200 states each.
+- Asking again gives the same typical case. For 10,000 states and 100,000 cases, finding it takes at
+  most as long as 100 estimates.
 - Calls finish without a panic, and find cases when the evidence is possible and not too rare. A
   chain also starts from rare evidence in a network of many small parts. Where dozens of variables
   are all tangled together by zeros, it may need a `start` from you.

@@ -16,6 +16,7 @@ stet prove --thorough
 stet run src/main.stet > "$folder/printed"
 diff - "$folder/printed" <<END
 0.66, worth 21819 samples
+fan=broken, alarm=ringing
 0.10
 fan=fine, alarm=ringing
 END
