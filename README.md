@@ -220,13 +220,15 @@ variables are loose, and a chain with none takes about 20. Each estimate reads e
 all of the states in one pass, and takes under a millisecond there, or 0.2 seconds in the benchmark.
 
 ## What's proved
-No proof says that a call finishes without a panic, that it finds a case, that a chain moves or that
-an estimate is right. Those are only tested. Of networks and scenarios:
+No proof says that a call finishes without a panic, that it finds a case, that a chain moves, that
+an estimate is right or that a case prints correctly. Those are only tested.
+
+These are proved of networks and scenarios:
 - A network has just the variables that you gave it. Each of their rows has a chance for each state,
   none of them negative, and adds up to 1 within the tolerance, give or take the rounding of floats.
 - A scenario is refused exactly when a name is unknown or a variable is given two different states.
-- The variables that are excused from their tables are exactly those that you forced, and the free
-  ones are exactly those that you didn't name.
+- A variable counts as forced exactly when you forced it, and as free exactly when you didn't name
+  it. That forcing it has no effect on how its causes are drawn is only tested.
 - Each suggested group has two or more names, all known, with at most 256 combinations of states. A
   chain never refuses a scenario's suggested groups. That they're the right ones is only tested.
 
@@ -235,8 +237,8 @@ numbers are. The proofs take those numbers from a closure that reads an arbitrar
 (proved.stet).
 - Every case has each value that was observed or forced.
 - In every case, each variable that wasn't forced has a state to which its table gives a positive
-  chance, given its parents. For the case that a chain starts from, the observed variables' chances
-  are checked on every call.
+  chance, given its parents. For `gibbs`, this relies on the chain's start allowing the observed
+  values, which is checked on every call.
 - A weighted case's weight is the product of the observed values' chances in your tables, divided by
   the heaviest case's. A forced or free variable's table adds nothing to it. The proof is of that
   formula, worked out in logarithms. That its rounding is small is only tested.
@@ -247,13 +249,14 @@ numbers are. The proofs take those numbers from a closure that reads an arbitrar
   those variables.
 - The variables that a chain finds to be loose are exactly the free ones whose children are all
   loose or forced. That it then draws them by the right chances is only tested.
-- An event only counts as settled if it holds in all possible cases or in none. The effective size
-  that it then gets is only tested.
+- An event only counts as settled by the observed and forced values if it holds in all possible
+  cases or in none. The effective size that it then gets is only tested.
 - A typical case has a weight of 1, and each value that was observed or forced. Every other variable
-  has the first of its states that no other outweighs, with each case counted once. That the weights
-  are added lightest first, so that their order can't break a tie, is only tested.
-- That a typical case is possible is checked on every call. It's refused only if the tables rule out
-  those states together.
+  has the state with the greatest total weight in the sample, or the first of those that tie. The
+  proof is of rounded totals, so for `weighted`, an exact tie can go to a later state. That the
+  order of the cases makes no difference is only tested.
+- Every call checks that the typical case is possible, and refuses it only if your tables rule it
+  out.
 
 ## What's only tested
 - Each state is drawn by the right chance. On random networks with rare chances, each method's draws
