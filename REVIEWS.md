@@ -70,3 +70,68 @@ equally likely, but it changes a report's line.
 - **The search for a start is slow with thousands of separate parts.** Without the month, 400 of the
   machines above use up the default `start_attempts`. Given more, 2,000 take 6 seconds to start, and
   5,000 take 44.
+
+## 2027-01-08, a second review, at a7650f5
+I looked where the first didn't, from optimized programs in a project that imports the package. The
+code hasn't changed since, so its three bugs stand. Inputs are written as they are there.
+- On 2,000 random networks without zeros, I compared joint estimates with a listing of all cases.
+  They had rows that missed 1 by up to 0.4, repeated values, and values both forced and observed.
+  Chains had random starts, thinning and overlapping groups. By every method, the errors were as
+  large as the effective sizes suggest.
+- I read evidence off a known case in 2,100 networks of rare causes and random logic, with up to 40
+  variables or 12 states. Every chain started.
+- These were right too: a line of 300,000 copies in either order, a cycle of that length, 16 tasks
+  sharing a scenario, and proving the package from the project that imports it.
+- I measured memory over many scenarios, and the start on sums, clocks and dates.
+
+### Bugs, worst first
+**4. Keeping one case from each of many scenarios takes gigabytes.**
+- Input: build one network shaped like that of bench/main.stet, with 1,000 variables of three states
+  and up to three parents. For each of 2,000 reports, make a `Scenario` of it that observes one
+  value, draw 100 weighted cases, and keep only the `typical_case()` in a list.
+- Right: about 16 MB more than the network. README.md gives 8 bytes for each variable of a case, and
+  no cost for a scenario. The same 2,000 cases from a single scenario take 26 MB in all.
+- Got: 5.9 GB, or about 3 MB a case, growing in step with the reports. For a year of daily variables
+  with 200 states each, a size that README.md names, just 20 such cases take 5.5 GB, against 0.5
+  from a single scenario. At that rate 100 would take 25 GB. I didn't run it out of memory.
+
+**5. `gibbs` works for minutes and then refuses possible evidence about eight variables, depending
+on the order that they're listed in.** Unlike in bug 1, the network has just one part, and unlike in
+bug 2, the evidence is possible.
+- Input: a train is observed to be one minute late. Ask for one case, with no burn-in. The variables
+  are in this order:
+
+  | Variable | States | Parents | Chances |
+  |-|-|-|-|
+  | four delays | 0 to 9 | | 0.9991 for 0, and 0.0001 for each other state |
+  | total | 0 to 36 | the delays | exactly their sum |
+  | due | 0 to 59 | | all equal |
+  | arrived | 0 to 59 | due, total | exactly (due + total) mod 60 |
+  | late, observed as 1 | 0 to 59 | due, arrived | exactly (arrived − due) mod 60 |
+
+- Right: a case in which one delay is 1 and the rest are 0, within seconds. `forward` finds 29 in
+  100,000 attempts, in 0.02 seconds. README.md says that variables can be listed in any order, that
+  `gibbs` suits a rare cause, and that it may need a `start` where "dozens" of variables are tangled.
+- Got: `NoCaseFound` after 35 seconds, for six of the seeds 1 to 10, including 1. The other four
+  took 5 to 31 seconds. With 120 in place of 60, the seed 1 was refused after 277 seconds. With
+  `due` listed first, or named in `start`, all ten seeds start in 0.01 seconds.
+
+### Known gaps, for the owner to decide
+- **`weighted` can rule out a fault that's nearly certain, with a large size for the fault itself.**
+  README.md says that a missed fault gets a size of 1, and shows a large one only for its effects.
+  A machine begins sound, and on each of 90 days switches between sound and broken with a chance of
+  0.0001. A daily sensor is right with 0.9, and says broken on just days 31 to 60. The exact chance
+  that it's broken on day 45 is 0.999999999. Of 100 samples of 10,000 cases, 89 said under 0.01 with
+  a size of over 9,000. Of 100 chains, 95 said under 0.01 too, or 78 with the suggested groups, with
+  no warning.
+- **A start with "a rare cause that the evidence didn't need" (NOTES.md) can decide the report.**
+  Take one machine of bug 1, without the month. Its fault is yes exactly when sabotage (10^-9) or
+  wear (0.001) is. A broken seal is an exact copy of sabotage, and its child, a report (0.01, 0.9),
+  is observed as no. Sabotage's exact chance is 10^-7, but 68 of 100 chains of 10,000 cases had
+  "sabotage=yes" in their typical case. They do give the warning. With the suggested groups, none
+  blamed sabotage.
+- **Small cases take far more than 8 bytes for each variable.** Ten million forward cases of the fan
+  and the alarm took 870 MB, where README.md implies 160.
+- **A start can be slow where many variables share a parent with many states.** `when` has n equally
+  likely days. Each day's variable is yes exactly when that's the day, or the day before's is yes.
+  With the tenth from last observed as no, one case takes 4 seconds for 1,000 days, and 32 for 2,000.
