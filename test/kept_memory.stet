@@ -4,7 +4,7 @@
 import random { Rng }
 import unix { Process }
 
-import causes { Network, Scenario, Variable, weighted }
+import causes { ChainOptions, Network, Scenario, Variable, forward, gibbs, weighted }
 
 const megabyte = 1_000_000
 
@@ -62,4 +62,37 @@ fn check_reports() {
   }
 }
 
-fn main() { check_reports() }
+// Keeps several of each thing that a caller can, with far less room than one copy of the tables.
+fn check_large_tables() {
+  var rng = random.new(1)
+  states = List.filled_by(1_000, n => "{n}")
+  row = List.filled(states.size, 0.001)
+  variables = [Variable { name: "day 0", states, table: [row] }] + List.filled_by(8, day => {
+    table = List.filled(states.size, row)
+    Variable { name: "day {day + 1}", states, parents: ["day {day}"], table }
+  })
+
+  network = Network(variables)
+  limit = peak_memory() + 20 * megabyte
+  _ = keep("networks", 10, limit, _ => network)
+  scenarios = keep("scenarios", 10, limit, n => {
+    Scenario(network, observed: [("day 8", states[n])], forced: [("day 4", states[n])])
+  })
+
+  options = ChainOptions { burn_in: 0, start: [("day 1", "0")] }
+  samples = keep("samples", 30, limit, n => match n % 3 {
+    0 => forward(scenarios[n / 3], 20_000, () => rng.float())
+    1 => weighted(scenarios[n / 3], 10, () => rng.float())
+    else => gibbs(scenarios[n / 3], 10, () => rng.float(), options).0
+  })
+
+  _ = keep("copies of samples", 30, limit, n => samples[n])
+  _ = keep("drawn cases", 30, limit, n => samples[n].cases[0])
+  _ = keep("typical cases", 30, limit, n => samples[n].typical_case())
+}
+
+// The peak never falls, so the smaller check has to come first.
+fn main() {
+  check_reports()
+  check_large_tables()
+}
