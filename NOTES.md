@@ -1,12 +1,10 @@
 # Notes
 
 ## Open questions
-- What should a sample give as its typical case when the tables rule out its likeliest states
-  together? Say that an alarm rings exactly when any of three equally rare faults is there, and it's
-  observed ringing. Each fault is most likely absent, so the winners are an alarm with no fault. The
-  ticket asks for that case, and rule 2 forbids it. Rule 2 is kept: for just those samples,
-  `typical_case()` fails with `NoTypicalCase`. It could give a possible case instead, such as the
-  commonest that was drawn, but a report would then blame a fault that's probably absent.
+- Does any program keep a `Network` in a `const`? Programs should work with no edits, but that one
+  can't under rule 15. Stet only shares memory through a counted pointer, which a constant can't
+  hold. Rule 15 is kept, so such a program has to keep its list of `Variable`s in the constant, and
+  build the network when it runs.
 
 ## Rules that must always hold
 1. Every case that I get has the values that I observed and the values that I forced.
@@ -32,6 +30,7 @@
 12. A scenario's suggested groups are never refused for that scenario.
 13. The same sample always gives me the same typical case.
 14. Asking for the typical case leaves the sample's cases and estimates as they were.
+15. The scenarios, samples and cases of one network don't each cost me the memory of its tables.
 
 ## Other rules
 - A variable that's both forced into a state and observed in it counts as forced.
@@ -65,6 +64,8 @@
 - For the typical case, a state's total adds up its cases' weights as floats, lightest first. So the
   same weights tie in whatever order they were drawn, even if the states' estimates differ in their
   last digits. A weight that's too small to change a total doesn't break a tie.
+- When the tables rule out the likeliest states together, the typical case is refused. No other
+  case is given in its place.
 - A tie goes to the first state even if that gives `NoTypicalCase` and another wouldn't.
 - Only an entry of exactly 0 rules out a typical case. If several tables do, `NoTypicalCase` names
   the first in the order that a case prints.

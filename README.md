@@ -213,6 +213,10 @@ under about 10^-16 is finer than the random numbers, and may never be drawn at a
 | `NoTypicalCase` | A variable's likeliest state has no chance when its parents are in theirs. |
 
 ## Size and speed
+A network's scenarios, samples and cases all share its tables. For 1,000 variables, a program that
+keeps 2,000 scenarios, or a case from each of them, takes about 20 MB. That sharing keeps a
+network from being a `const`, though its list of variables can be one.
+
 A sample keeps its cases in memory, at 8 bytes for each variable. In bench/main.stet, 100,000 cases
 of 1,000 variables take 800 MB, and about 3 seconds by `weighted` or 8 by `gibbs`. Most of those
 variables are loose, and a chain with none takes about 20. Each estimate reads every case, so
@@ -287,6 +291,7 @@ numbers are. The proofs take those numbers from a closure that reads an arbitrar
 - A chain follows each of its options, and only gives `ImpossibleValues` when no case is possible.
 - Finding a chain's start takes at most ten times as long as building the network, for a year of
   daily variables with 200 states each.
+- Keeping scenarios, samples, cases or copies of a network doesn't copy its tables.
 - Asking again gives the same typical case. For 10,000 states and 100,000 cases, finding it takes at
   most as long as 100 estimates.
 - Calls finish without a panic, and find cases when the evidence is possible and not too rare. A

@@ -2,7 +2,7 @@
 // several of them without passing through the unlikely or impossible ones between.
 
 import ./choice { BadRandomNumber, choose_by_logs }
-import ./network { Network, UnknownName, changed, table_allows }
+import ./network { NetworkData, UnknownName, changed, table_allows }
 import ./scenario { Scenario }
 
 const max_combinations = 65_536
@@ -84,7 +84,7 @@ fn find_tables(scenario: Scenario, is_loose: [Bool], members: [Size]) -> List<Si
 }
 
 // Returns the number of combinations of some variables' states, or none if it's over the limit.
-pub fn count_combinations(network: Network, positions: [Size], limit: Size) -> Size? {
+pub fn count_combinations(network: NetworkData, positions: [Size], limit: Size) -> Size? {
   claim if result is some(found) { found == combinations(network, positions) }
   claim if limit >= 1 {
     (result is none) == (combinations(network, positions) > limit)
@@ -106,7 +106,7 @@ pub fn count_combinations(network: Network, positions: [Size], limit: Size) -> S
 // `weights` is only working space.
 pub fn Group.redraw(
   self,
-  network: Network,
+  network: NetworkData,
   edit states: [Size],
   number: F64,
   edit weights: List<F64>,
@@ -138,7 +138,7 @@ pub fn Group.redraw(
 }
 
 // Combinations are numbered as a table's rows are, with the last member changing fastest.
-fn Group.assign(self, network: Network, edit states: [Size], combination: Size) {
+fn Group.assign(self, network: NetworkData, edit states: [Size], combination: Size) {
   claim states == assigned(network, @members, old states, combination)
 
   var rest = combination
@@ -154,7 +154,7 @@ fn Group.assign(self, network: Network, edit states: [Size], combination: Size) 
 
 // Returns the logarithm of the part of a case's chance that depends on the members, or none if
 // that's zero.
-fn Group.log_chance(self, network: Network, states: [Size]) -> F64? {
+fn Group.log_chance(self, network: NetworkData, states: [Size]) -> F64? {
   claim (result is not none) == @allows(network, states)
 
   var total = 0.0
@@ -174,18 +174,22 @@ pub spec fn fits(scenario: Scenario, names: [Text], limit: Int) -> Bool {
     and combinations(network, positions_of(network, names)) <= limit
 }
 
-pub spec fn positions_of(network: Network, names: [Text]) -> [Size] {
+pub spec fn positions_of(network: NetworkData, names: [Text]) -> [Size] {
   names.map(name => network.positions.get(name) else 0)
 }
 
-pub spec fn combinations(network: Network, positions: [Size]) -> Int {
+pub spec fn combinations(network: NetworkData, positions: [Size]) -> Int {
   claim result >= 1
 
   last = positions.last() else return 1
   combinations(network, positions[..positions.size - 1]) * network.state_count(last)
 }
 
-proof fn more_variables_have_more_combinations(network: Network, positions: [Size], count: Int) {
+proof fn more_variables_have_more_combinations(
+  network: NetworkData,
+  positions: [Size],
+  count: Int,
+) {
   require 0 <= count <= positions.size
   claim combinations(network, positions[..count]) <= combinations(network, positions)
 
@@ -211,7 +215,7 @@ spec fn covers(tables: [Size], scenario: Scenario, is_loose: [Bool], members: [S
   }
 }
 
-pub spec fn Group.allows(self, network: Network, states: [Size]) -> Bool {
+pub spec fn Group.allows(self, network: NetworkData, states: [Size]) -> Bool {
   every position in @tables { table_allows(network.nodes, states, position) }
 }
 
@@ -222,7 +226,12 @@ pub spec fn differ_only_in(members: [Size], a: [Size], b: [Size]) -> Bool {
 }
 
 // A case in which the members have been given one of their combinations.
-spec fn assigned(network: Network, members: [Size], states: [Size], combination: Size) -> [Size] {
+spec fn assigned(
+  network: NetworkData,
+  members: [Size],
+  states: [Size],
+  combination: Size,
+) -> [Size] {
   claim differ_only_in(members, states, result)
   decreases members.size
 
@@ -239,7 +248,7 @@ spec fn assigned(network: Network, members: [Size], states: [Size], combination:
 
 // It makes no difference which combinations were tried before.
 proof fn assigning_overwrites(
-  network: Network,
+  network: NetworkData,
   members: [Size],
   a: [Size],
   b: [Size],

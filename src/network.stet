@@ -18,7 +18,11 @@ pub data Node {
   log_table: List<F64>,
 }
 
-pub type Network {
+// Copies of a network, and all of its scenarios, samples and cases, share one NetworkData.
+pub type Network { internal readonly shared: Frozen<NetworkData> }
+
+// This is unique so that no code can copy the tables by storing it.
+pub unique type NetworkData {
   internal readonly nodes: List<Node>,
   internal readonly positions: Map<Text, Size>,
 }
@@ -70,7 +74,7 @@ pub UnknownName is Shown {
 pub fn Network.new(variables: [Variable], tolerance: Tolerance = 1e-6) -> Network
     fails InvalidVariable {
   claim if succeeds {
-    every node in result.nodes {
+    every node in result.shared.nodes {
       any variable in variables { identical(node.variable, variable) }
     }
   }
@@ -79,12 +83,12 @@ pub fn Network.new(variables: [Variable], tolerance: Tolerance = 1e-6) -> Networ
   claim if succeeds {
     every variable in variables {
       variable.is_well_formed(tolerance)
-        and result.positions.get(variable.name) is some(position)
-        and identical(result.nodes[position].variable, variable)
+        and result.shared.positions.get(variable.name) is some(position)
+        and identical(result.shared.nodes[position].variable, variable)
     }
   }
 
-  var network = Network { nodes: [], positions: Map() }
+  var network = NetworkData { nodes: [], positions: Map() }
   order = parents_first(variables)
   for done, index in order {
     invariant every added in order[..done] {
@@ -102,7 +106,7 @@ pub fn Network.new(variables: [Variable], tolerance: Tolerance = 1e-6) -> Networ
     network.add(variable)
   }
 
-  network
+  Network { shared: Frozen.of(network) }
 }
 
 // Returns the indexes of the variables, with each one after those of its parents.
@@ -148,7 +152,7 @@ fn parents_first(variables: [Variable]) -> List<u32> fails InvalidVariable {
   order
 }
 
-fn Network.add(edit self, variable: Variable) fails InvalidVariable {
+fn NetworkData.add(edit self, variable: Variable) fails InvalidVariable {
   proved require every row in variable.table { row.size == variable.states.size }
   proved require variable.states.size > 0, are_distinct(variable.states)
   proved require not @positions.has(variable.name)
@@ -203,18 +207,18 @@ fn log_shares(chances: List<F64>) -> List<F64> {
   chances.map(chance => chance.ln() - log_total)
 }
 
-internal fn Network.position_of(self, variable: Str) -> Size fails UnknownName {
+internal fn NetworkData.position_of(self, variable: Str) -> Size fails UnknownName {
   @positions.get(variable) else fail :variable(variable)
 }
 
-internal fn Network.names_of(self, positions: [Size]) -> List<Text> {
+internal fn NetworkData.names_of(self, positions: [Size]) -> List<Text> {
   claim result.size == positions.size
   claim every index, name in result { @positions.get(name) == positions[index] }
 
   positions.map(position => @nodes[position].variable.name)
 }
 
-internal fn Network.locate(self, variable: Str, state: Str) -> Value fails UnknownName {
+internal fn NetworkData.locate(self, variable: Str, state: Str) -> Value fails UnknownName {
   claim if succeeds { @positions.get(variable) == result.position }
   claim if succeeds {
     @nodes[result.position].variable.states[result.state] == state
@@ -264,7 +268,7 @@ pub spec fn Node.allows(self, states: [Size], state: Int) -> Bool {
   0 <= row < table.size and 0 <= state < table[row].size and table[row][state] > 0.0
 }
 
-internal spec fn Network.state_count(self, position: Size) -> Size {
+internal spec fn NetworkData.state_count(self, position: Size) -> Size {
   if position < @nodes.size { @nodes[position].variable.states.size } else { 1 }
 }
 

@@ -15,14 +15,14 @@ fn flaw_in_row(chances: List<F64>) -> Flaw? {
 
 test "a child can be declared before its parents" {
   network = Network([coin("c", ["a", "b"], 4), coin("b", ["a"], 2), coin("a")])
-  expect network.nodes.map(node => node.variable.name) == ["a", "b", "c"]
+  expect network.shared.nodes.map(node => node.variable.name) == ["a", "b", "c"]
 }
 
 test "rows count up with the last parent changing fastest" {
   die = Variable { name: "die", states: ["1", "2", "3"], table: [[0.25, 0.25, 0.5]] }
   network = Network([die, coin("coin"), coin("prize", ["coin", "die"], 6)])
   (die_state, coin_state) = (each(0..3), each(0..2))
-  expect network.nodes[2].row([die_state, coin_state]) == coin_state * 3 + die_state
+  expect network.shared.nodes[2].row([die_state, coin_state]) == coin_state * 3 + die_state
 }
 
 test "names have to be unique, and parents have to be declared" {
@@ -84,13 +84,13 @@ test "a bad row is found wherever it is in the table" {
 test "a wider tolerance accepts a table that was rounded" {
   rounded = Variable { ..coin("a"), table: [[0.33, 0.66]] }
   expect Network([rounded]) fails InvalidVariable { flaw: :wrong_total(0, _), .. }
-  expect Network([rounded], tolerance: 0.02).nodes.size == 1
+  expect Network([rounded], tolerance: 0.02).shared.nodes.size == 1
 }
 
 test "a row that's just at the tolerance isn't refused for the rounding of floats" {
   (third, tolerance) = each((0.333333, 1e-6), (0.33, 0.01))
   die = Variable { name: "die", states: ["1", "2", "3"], table: [[third, third, third]] }
-  expect Network([die], tolerance).nodes.size == 1
+  expect Network([die], tolerance).shared.nodes.size == 1
 }
 
 test "no tolerance accepts a row of zeros" {
@@ -108,5 +108,5 @@ test "a refusal names the variable" {
 
 test "any description is either built in full or refused" (variables: List<Variable>) {
   network = Network(variables) catch _ { return }
-  expect network.nodes.size == variables.size
+  expect network.shared.nodes.size == variables.size
 }

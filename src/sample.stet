@@ -1,12 +1,12 @@
 // The cases that were drawn, and the chances that they suggest.
 
 import ./effective_size
-import ./network { Network, UnknownName, Value }
+import ./network { NetworkData, UnknownName, Value }
 import ./scenario { Scenario }
 
 // A state for every variable. `weight` says how much it counts beside the sample's heaviest case,
 // whose weight is 1.
-pub type Case { network: Frozen<Network>, states: List<Size>, pub readonly weight: F64 }
+pub type Case { network: Frozen<NetworkData>, states: List<Size>, pub readonly weight: F64 }
 
 // A case as a sampler draws it. `log_weight` is the logarithm of its weight, on any common scale.
 pub data Draw { states: List<Size>, log_weight: F64 = 0.0 }

@@ -1,13 +1,13 @@
 // A network together with the values that were observed or forced.
 
-import ./network { Network, UnknownName, only_parents_select_the_row }
+import ./network { Network, NetworkData, UnknownName, only_parents_select_the_row }
 
 // An observed variable's table still counts, so its state is evidence about its parents. A forced
 // variable's table is never used.
 pub type Role = free | observed(Size) | forced(Size)
 
 pub type Scenario {
-  internal readonly network: Frozen<Network>,
+  internal readonly network: Frozen<NetworkData>,
   internal readonly roles: List<Role>,
 }
   claim @roles.size == @network.nodes.size
@@ -26,7 +26,7 @@ pub fn Scenario.new(
   observed: [(Str, Str)] = [],
   forced: [(Str, Str)] = [],
 ) -> Scenario fails UnknownName | Conflict {
-  claim if succeeds { identical(result.network.value, network) }
+  claim if succeeds { identical(result.network, network.shared) }
   claim if succeeds {
     every value in observed { result.fixes(value.0, value.1) }
   }
@@ -42,20 +42,21 @@ pub fn Scenario.new(
   claim if succeeds {
     every position, role in result.roles {
       (role is :free)
-        == not (is_named_in(observed, network, position) or is_named_in(forced, network, position))
+        == not (is_named_in(observed, network.shared.value, position)
+          or is_named_in(forced, network.shared.value, position))
     }
   }
 
   // Values are only refused for an unknown name, or for giving a variable two states.
   claim succeeds
-    == (are_known(observed, network)
-      and are_known(forced, network)
+    == (are_known(observed, network.shared.value)
+      and are_known(forced, network.shared.value)
       and agree(observed, observed)
       and agree(observed, forced)
       and agree(forced, forced))
 
-  roles = List.filled(network.nodes.size, Role.free)
-  var scenario = Scenario { network: Frozen.of(network), roles }
+  roles = List.filled(network.shared.nodes.size, Role.free)
+  var scenario = Scenario { network: network.shared, roles }
   for index, (variable, state) in forced {
     // A conflict can only be with an earlier value in this list.
     invariant scenario.cuts_exactly(forced[..index])
@@ -177,14 +178,14 @@ pub spec fn Scenario.cuts_exactly(self, values: [(Str, Str)]) -> Bool {
   }
 }
 
-pub spec fn is_named_in(values: [(Str, Str)], network: Network, position: Int) -> Bool {
+pub spec fn is_named_in(values: [(Str, Str)], network: NetworkData, position: Int) -> Bool {
   any value in values {
     network.positions.get(value.0) is some(named) and named == position
   }
 }
 
 // Whether each value names one of the network's variables, and one of that variable's states.
-pub spec fn are_known(values: [(Str, Str)], network: Network) -> Bool {
+pub spec fn are_known(values: [(Str, Str)], network: NetworkData) -> Bool {
   every value in values {
     network.positions.get(value.0) is some(position)
       and any state in network.nodes[position].variable.states { state == value.1 }

@@ -2,7 +2,7 @@
 // so each table's free variables are redrawn together, or in pairs if that would cost too much.
 
 import ./group { combinations, count_combinations, fits, positions_of }
-import ./network { Network }
+import ./network { NetworkData }
 import ./scenario { Scenario }
 
 const max_combinations = 256
@@ -38,7 +38,7 @@ fn family_of(scenario: Scenario, position: Size) -> List<Size> {
   (parents + [position]).filter(member => scenario.roles[member] is :free).sorted()
 }
 
-fn candidates_from(network: Network, family: [Size]) -> List<List<Size>> {
+fn candidates_from(network: NetworkData, family: [Size]) -> List<List<Size>> {
   claim every members in result { members.size >= 2 and combinations(network, members) <= 256 }
 
   if family.size < 2 { return [] }
@@ -54,7 +54,7 @@ fn candidates_from(network: Network, family: [Size]) -> List<List<Size>> {
   pairs
 }
 
-fn is_small(network: Network, members: [Size]) -> Bool {
+fn is_small(network: NetworkData, members: [Size]) -> Bool {
   count_combinations(network, members, max_combinations) is not none
 }
 
