@@ -161,9 +161,3 @@ test "a chain isn't trapped in a rare cause that no evidence bears on" (seed: u3
   case = short_chain(problem, seed).cases[0]
   expect floods.all(flood => case.state(flood) == "no")
 }
-
-// The whole case's chance may be too small for a float, so this looks at each table by itself.
-fn Problem.is_possible(self, case: Case) -> Bool {
-  world = @world_of(case)
-  has_all(world, @observed) and @variables.all(variable => @entry(variable, world) > 0.0)
-}

@@ -178,6 +178,23 @@ pub fn Problem.posterior(self) -> List<(World, F64)> {
   possible.map(((world, chance)) => (world, chance / total))
 }
 
+// Lists the worlds that can happen, without trying other states for the given variables.
+pub fn Problem.possible_worlds(self) -> List<World> {
+  narrowed = @variables.map(variable => match state_in(@observed + @forced, variable) {
+    some(given) => Variable { ..variable, states: [given] }
+    none => variable
+  })
+
+  worlds(narrowed).filter(world => @allows(world))
+}
+
+// A whole world's chance may be too small for a float, so this looks at each table by itself.
+pub fn Problem.allows(self, world: World) -> Bool {
+  has_all(world, @observed + @forced) and @variables.all(variable => {
+    state_in(@forced, variable) is not none or @entry(variable, world) > 0.0
+  })
+}
+
 // Gives each variable the first of its states that no other outweighs in these cases.
 pub fn Problem.likeliest_states(self, cases: [Case]) -> World {
   var world: World = Map()
@@ -223,6 +240,8 @@ pub fn Problem.world_of(self, case: Case) -> World {
   for variable in @variables { world[variable.name] = case.state(variable.name) }
   world
 }
+
+pub fn Problem.is_possible(self, case: Case) -> Bool { @allows(@world_of(case)) }
 
 pub fn borrowed(values: [(Text, Text)]) -> List<(Str, Str)> {
   var pairs = List<(Str, Str)>()

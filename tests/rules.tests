@@ -12,26 +12,19 @@ type Method = forward | weighted | gibbs
 
 fn draw(method: Method, problem: Problem, count: Int, next: fn() -> F64) -> Sample? {
   scenario = problem.scenario()
-  sample = {
-    match method {
-      :forward => forward(scenario, count, next)
-      :weighted => weighted(scenario, count, next)
-      :gibbs => {
-        (chain, _) = gibbs(scenario, count, next, ChainOptions {
-          burn_in: 0,
-        }) catch ImpossibleValues(_) {
-          expect problem.posterior().is_empty()
-          return none
-        }
-
-        chain
+  match method {
+    :forward => forward(scenario, count, next) catch NoCaseFound(_) { return none }
+    :weighted => weighted(scenario, count, next) catch NoCaseFound(_) { return none }
+    :gibbs => {
+      options = ChainOptions { burn_in: 0 }
+      (chain, _) = gibbs(scenario, count, next, options) catch ImpossibleValues(_) {
+        expect problem.posterior().is_empty()
+        return none
       }
-    }
-  } catch NoCaseFound(_) {
-    return none
-  }
 
-  sample
+      chain
+    }
+  }
 }
 
 test "every case has the given values, and is possible" (seed: u32, method: Method) {

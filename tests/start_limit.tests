@@ -1,0 +1,125 @@
+// Within README.md's limit, a chain starts if its evidence is possible, and otherwise says that it
+// isn't. These try that on random networks that are full of dead ends.
+
+import random { Rng }
+
+import causes { Case, ChainOptions, ImpossibleValues, Variable, gibbs }
+import ./model { Problem, World, state_in, worlds }
+import ./networks { yes_no }
+
+// Numbers that never change are no help to a search that relies on luck.
+type Luck = fair | always_lowest | always_middle | always_highest
+
+fn first_case(take problem: Problem, edit rng: Rng, luck: Luck) -> Case {
+  rng.shuffle(edit problem.variables)
+  (sample, _) = gibbs(
+    problem.scenario(),
+    1,
+    () => match luck {
+      :fair => rng.float()
+      :always_lowest => 0.0
+      :always_middle => 0.5
+      :always_highest => 1.0.nextafter(0.0)
+    },
+    ChainOptions { burn_in: 0 },
+  )
+
+  sample.cases[0]
+}
+
+// Adds a variable of up to three states, of which all but one are rare.
+fn Problem.add_cause(edit self, edit rng: Rng) -> Variable {
+  size = [1, 2, 2, 2, 3, 3][rng.below(6)]
+  var row = List.filled(size, 1e-9)
+  row[rng.below(size)] = 1.0
+  states = List.filled_by(size, state => "s{state}")
+  cause = Variable { name: "cause {@variables.size}", states, table: [row] }
+  @variables.push(cause)
+  cause
+}
+
+// Observes a variable that rules out the combinations of these parents' states that aren't allowed.
+fn Problem.add_check(edit self, parents: [Variable], is_allowed: fn(World) -> Bool) {
+  name = "check {@variables.size}"
+  chances = worlds(parents).map(world => if is_allowed(world) { 1.0 } else { 0.0 })
+  @variables.push(yes_no(name, parents.map(parent => parent.name), chances))
+  @observed.push((name, "yes"))
+}
+
+test "a small network starts exactly when a listing finds a possible case" (seed: u32, luck: Luck) {
+  var rng = random.new(seed), problem = Problem { variables: [] }
+  causes = List.filled_by(5, _ => problem.add_cause(edit rng))
+  for _ in 0..rng.between(3, 8) {
+    problem.add_check(rng.sample(causes, 3), _ => rng.chance(0.6))
+  }
+
+  if rng.chance(0.3) {
+    problem.forced.push((causes[0].name, try causes[0].states.last()))
+  }
+
+  if rng.chance(0.3) { problem.forced.push(try problem.observed.pop()) }
+  if problem.possible_worlds().is_empty() {
+    expect first_case(problem, edit rng, luck) fails ImpossibleValues {}
+  } else {
+    expect problem.is_possible(first_case(problem, edit rng, luck))
+  }
+}
+
+// Each of these knots has up to five variables, and shares one of them with the earlier knots,
+// often the same one. Their checks all allow the case in which each cause has its first state.
+fn many_knots(edit rng: Rng) -> (Problem, List<Variable>) {
+  var problem = Problem { variables: [] }
+  var causes: List<Variable> = [problem.add_cause(edit rng)]
+  for _ in 0..25 {
+    joint = causes[if rng.chance(0.5) { 0 } else { rng.below(causes.size) }]
+    added = List.filled_by(rng.between(2, 4), _ => problem.add_cause(edit rng))
+    for _ in 0..5 {
+      problem.add_check(rng.sample(added + [joint], 3), world => {
+        world.all((_, state) => state == "s0") or rng.chance(0.5)
+      })
+    }
+
+    causes += added
+  }
+
+  (problem, causes)
+}
+
+// Ties the causes together by tables that don't count toward the limit.
+fn Problem.add_bystanders(edit self, edit rng: Rng, causes: [Variable]) {
+  for n in 0..60 {
+    parents = rng.sample(causes, 3)
+    name = "bystander {n}"
+    chances = worlds(parents).map(_ => if n % 3 == 0 { 0.5 } else { F64(rng.below(2)) })
+    @variables.push(yes_no(name, parents.map(parent => parent.name), chances))
+    match n % 3 {
+      0 => @observed.push((name, "yes"))  // It has no zero.
+      1 => @forced.push((name, "yes"))
+      else => {}  // It's loose.
+    }
+  }
+}
+
+test "a network of many joined knots starts from possible evidence" (seed: u32, luck: Luck) {
+  var rng = random.new(seed)
+  var (problem, causes) = many_knots(edit rng)
+  problem.add_bystanders(edit rng, causes)
+  expect problem.is_possible(first_case(problem, edit rng, luck))
+}
+
+test "one impossible knot among them is shown to be impossible" (seed: u32, luck: Luck) {
+  var rng = random.new(seed)
+  var (problem, causes) = many_knots(edit rng)
+  problem.add_bystanders(edit rng, causes)
+
+  // Around a ring of odd length, exactly one of each two neighbors has to be in its first state.
+  coins = List.filled_by(2 * rng.between(1, 4), n => yes_no("coin {n}", [], [0.5]))
+  problem.variables += coins
+  ring = coins + [causes[rng.below(causes.size)]]
+  for n in 0..ring.size {
+    pair = [ring[n], ring[(n + 1) % ring.size]]
+    problem.add_check(pair, world => pair.count(one => world.get(one.name) == one.states[0]) == 1)
+  }
+
+  expect first_case(problem, edit rng, luck) fails ImpossibleValues {}
+}
