@@ -126,7 +126,7 @@ pub fn Group.redraw(
     }
 
     proof assigning_overwrites(network, @members, old states, states, combination)
-    @assign(network, edit states, combination)
+    assign(network, @members, edit states, combination)
     log_weight = @log_chance(network, states) else -F64.infinity()
     heaviest = max(heaviest, log_weight)
     weights.push(log_weight)
@@ -134,17 +134,17 @@ pub fn Group.redraw(
 
   // The combination that the members had is possible, so `heaviest` is finite.
   chosen = choose_by_logs(edit weights, heaviest, number)
-  @assign(network, edit states, chosen)
+  assign(network, @members, edit states, chosen)
 }
 
 // Combinations are numbered as a table's rows are, with the last member changing fastest.
-fn Group.assign(self, network: NetworkData, edit states: [Size], combination: Size) {
-  claim states == assigned(network, @members, old states, combination)
+pub fn assign(network: NetworkData, members: [Size], edit states: [Size], combination: Size) {
+  claim states == assigned(network, members, old states, combination)
 
   var rest = combination
-  for index, member in reverse @members {
-    invariant assigned(network, @members[..index], states, rest)
-      == assigned(network, @members, old states, combination)
+  for index, member in reverse members {
+    invariant assigned(network, members[..index], states, rest)
+      == assigned(network, members, old states, combination)
 
     state_count = network.nodes[member].variable.states.size
     states[member] = rest % state_count

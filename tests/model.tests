@@ -137,17 +137,17 @@ pub fn Problem.add_clues(edit self, edit rng: Rng) {
 
 // Adds a variable whose state its parents decide, since otherwise the likeliest states would seldom
 // be impossible together.
-pub fn Problem.add_gate(edit self, edit rng: Rng) {
+pub fn Problem.add_gate(edit self, edit rng: Rng, name: Str = "gate", observed_chance: F64 = 0.3) {
   parents = rng.sample(@variables, 3)
   rows: List<List<F64>> = [[1.0, 0.0], [0.0, 1.0]]
   @variables.push(Variable {
-    name: "gate",
+    name,
     states: ["no", "yes"],
     parents: parents.map(parent => parent.name),
     table: worlds(parents).map(_ => rows[rng.below(2)]),
   })
 
-  if rng.chance(0.3) { @observed.push(("gate", "yes")) }
+  if rng.chance(observed_chance) { @observed.push((name, "yes")) }
 }
 
 // Whether a variable is free, and no observed one can be reached from it by going from parent to
