@@ -31,6 +31,9 @@
 13. The same sample always gives me the same typical case.
 14. Asking for the typical case leaves the sample's cases and estimates as they were.
 15. The scenarios, samples and cases of one network don't each cost me the memory of its tables.
+16. Within README.md's limit, and with the default options for the search, a chain starts whenever
+    my evidence is possible, and says that it's impossible whenever it isn't. That's so for any
+    random numbers, and any order of listing the variables.
 
 ## Other rules
 - A variable that's both forced into a state and observed in it counts as forced.
@@ -50,7 +53,9 @@
   decide, or that contradicts itself, doesn't count as settled.
 - A chain's start is drawn by the tables where it can be. After a dead end, the variables that may
   have led to it can give their states equal chances, so a chain may start with a rare cause that
-  the evidence didn't need.
+  the evidence didn't need. If the search goes badly, each variable is instead drawn by its table,
+  parents first, from the states that a possible case can still have.
+- Only an entry of exactly 0 counts as a zero for the limit on a chain's start.
 - A chain's start isn't one of its cases. Even with no burn-in, the first comes after a sweep.
 - A loose variable that's named in `start` stays loose. Its state there has to be possible, and
   limits where the others can begin, but the first sweep draws it afresh.

@@ -77,8 +77,36 @@ You can leave out `options`, or pass a `ChainOptions`:
 | `burn_in` | 1,000 | Sweeps that are thrown away at first. A sweep redraws each group once, and then each free variable that's in no group. |
 | `sweeps_per_case` | 1 | Sweeps for each case that's kept. |
 | `start` | `[]` | States to begin in, as in `[("fan", "broken")]`. A search finds the rest. |
-| `start_attempts` | 1,000 | Dead ends after which that search gives up. A network of many parts may need a few for each. |
+| `start_attempts` | 1,000 | Dead ends after which that search gives up. Within the limit below, it only ever gives up if this is 1. |
 | `groups` | `[]` | Variables to redraw together, as in `[["f", "g"], ["g", "h"]]`. |
+
+## When a chain is sure to start
+No search can settle every network, so there's one limit: **your knots have at most 10,000,000
+combinations of states in all.** Within it, and with the default `start_attempts`, a chain starts if
+your evidence is possible, and fails with `ImpossibleValues` if it isn't. That's so for any random
+numbers, and any order of listing the variables. To check your scenario:
+1. Take the tables that have a zero, apart from those of forced and loose variables. A variable
+   that you name in `start` counts as observed here.
+2. For each of those tables, draw a line between every two free variables among its own and its
+   parents.
+3. Lines are in the same *knot* if some loop passes along both, without passing any variable twice.
+   A line that's on no loop is a knot by itself. So two knots share at most one variable.
+4. For each knot, multiply its variables' numbers of states. Then add those up.
+
+| Scenario | Its knots | Combinations |
+|-|-|-|
+| No table has a zero. | None. | 0 |
+| Each of 100 machines has three yes/no variables, which an exact check ties to the month. | One for each machine, with the month. | 100 × 12 × 8 = 9,600 |
+| An order ships on the day that it's placed, and you observe whether it's late. | The two days. | 365 × 365 = 133,225 |
+| Four delays of 0 to 9 minutes have an exact total. That and one of 120 due times give the arrival, and you observe how late it is. | The delays with the total, and the total with the two times. | 10,000 × 37 + 37 × 120 × 120 = 902,800 |
+
+Each of those starts, or is refused, in under a second. At the limit, one knot of 23 yes/no
+variables and 300 tables takes about 2 seconds and 100 MB, and more tables take longer. 100,000 of
+the machines take about 8 seconds.
+
+Beyond the limit, most chains still start promptly. But one may fail with `NoCaseFound` whether or
+not the evidence is possible, and may take minutes to do so. Naming a few of a large knot's
+variables in `start` can bring it within the limit.
 
 ## Groups
 Say that faults f and g each have a chance of 0.00001, and either would explain four symptoms that
@@ -207,7 +235,7 @@ under about 10^-16 is finer than the random numbers, and may never be drawn at a
 | `UnknownName` | The network has no such variable or state. |
 | `Conflict` | A variable was given two different states. |
 | `BadRandomNumber` | `random` gave a number that's out of range. |
-| `NoCaseFound` | No attempt agreed with the evidence, which is impossible or needs more attempts. |
+| `NoCaseFound` | No attempt agreed with the evidence, which is impossible or needs more attempts. With the default options, `gibbs` only says this beyond its limit. |
 | `ImpossibleValues` | `gibbs` showed that the tables rule out the evidence or the start. |
 | `GroupTooLarge` | A group's members, which it names, have over 65,536 combinations of states. |
 | `NoTypicalCase` | A variable's likeliest state has no chance when its parents are in theirs. |
@@ -294,7 +322,10 @@ numbers are. The proofs take those numbers from a closure that reads an arbitrar
 - Keeping scenarios, samples, cases or copies of a network doesn't copy its tables.
 - Asking again gives the same typical case. For 10,000 states and 100,000 cases, finding it takes at
   most as long as 100 estimates.
-- Calls finish without a panic, and find cases when the evidence is possible and not too rare. A
-  chain also starts from rare evidence in a network of many small parts. Where dozens of variables
-  are all tangled together by zeros, it may need a `start` from you.
+- Within the limit, a chain starts exactly when the evidence is possible, and otherwise gives
+  `ImpossibleValues`. That's tried on random networks of one knot and of many, in random orders, and
+  even with numbers that never change. The examples of the limit each take under five seconds, and
+  so does a knot that's just within it.
+- Calls finish without a panic, and find cases when the evidence is possible and not too rare. Even
+  beyond the limit, a chain starts from rare evidence in a few dozen small, separate parts.
 - The example at the top proves and runs in a project that imports this one.

@@ -18,7 +18,8 @@ pub data ChainOptions {
   sweeps_per_case: Count = 1,
   // States that the chain begins in. Those of the other variables are found by a search.
   start: List<(Str, Str)> = [],
-  // How many times that search may reach a dead end before it gives up.
+  // How many times that search may reach a dead end before it gives up. Within README.md's limit,
+  // it only ever gives up if this is 1.
   start_attempts: Count = 1_000,
   // The names of variables to redraw together, by their joint chances. A group's members are those
   // that are free and not loose, and it's ignored if it has fewer than two. Groups may overlap.

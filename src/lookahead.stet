@@ -39,9 +39,12 @@ pub fn draw<E>(
   states
 }
 
+// Setting up takes about as long as this many steps for each variable.
+pub const steps_per_variable = 200
+
 // Says about how many steps `draw` takes, each of which looks at one combination.
-pub fn step_count(clusters: [Cluster]) -> Int {
-  clusters.sum(cluster => {
+pub fn step_count(scenario: Scenario, clusters: [Cluster]) -> Int {
+  scenario.network.nodes.size * steps_per_variable + clusters.sum(cluster => {
     parent_size = if cluster.parent is some(parent) { clusters[parent].size } else { 0 }
     cluster.size * (1 + cluster.rules.size) + parent_size
   })

@@ -3,8 +3,12 @@
 // Drawing from the tables until a case fits would seldom succeed if the evidence needs a few rare
 // causes. So this search keeps the states that each variable could still have, and after every
 // choice strikes out those that the tables' zeros rule out, which is known as arc consistency.
+// That's usually quick, but it can meet dead ends. Looking ahead never does, but can cost far more
+// and is out of reach in a large tangle, so it's only done if the search goes badly.
 
 import ./choice { choose }
+import ./clusters { find_clusters }
+import ./lookahead
 import ./network { Node }
 import ./sample { Count, NoCaseFound }
 import ./scenario { Scenario, can_extend }
@@ -25,6 +29,8 @@ type Candidates {
   undo_log: List<(Size, List<Bool>)> = [],
   // What has struck states out since this attempt began, oldest first.
   reasons: List<Reason> = [],
+  // The entries that have been read since they were last counted against the budget.
+  steps: Int = 0,
 }
 
 // The table at one position struck out a state of the variable at another, or at the same one.
@@ -37,8 +43,48 @@ type Pick = by_table | evenly | again(row: Size, state: Size)
 // One attempt in this many forgets the others.
 const fresh_period = 4
 
+// Beginning an attempt takes about as long as reading this many entries for each variable.
+const steps_per_variable = 50
+
+// The search may take as many steps as looking ahead would. So dead ends never waste much, and a
+// search that's soon over isn't cut short. `allowed` is none until that's been worked out.
+data Budget { spent: Int = 0, allowed: Int? = none }
+
+const unlimited = Int.max_value()
+
+fn Budget.is_used_up(edit self, scenario: Scenario) -> Bool {
+  // Looking ahead takes more than this, and most searches are over before it's worth working out.
+  if @spent <= scenario.network.nodes.size * lookahead.steps_per_variable { return false }
+
+  allowed = @allowed
+    else find_clusters(scenario).map(found => lookahead.step_count(scenario, found))
+    else unlimited
+  @allowed = allowed
+  @spent > allowed
+}
+
 pub fn find<E>(scenario: Scenario, attempts: Count, random: fn() -> F64 fails E) -> List<Size> {
   claim if succeeds { scenario.allows(result) }
+
+  // Looking ahead is a second try, so it isn't for a caller who allows only one.
+  may_look_ahead = attempts > 1
+  var budget = if may_look_ahead { Budget {} } else { Budget { allowed: unlimited } }
+  if search(scenario, attempts, edit budget, random) is some(states) { return states }
+  if may_look_ahead and find_clusters(scenario) is some(found) {
+    return lookahead.draw(scenario, found, random) else fail ImpossibleValues {}
+  }
+
+  fail NoCaseFound { attempts }
+}
+
+// Returns none if it runs out of attempts, or of its budget.
+fn search<E>(
+  scenario: Scenario,
+  attempts: Count,
+  edit budget: Budget,
+  random: fn() -> F64 fails E,
+) -> List<Size>? {
+  claim if succeeds and result is some(found) { scenario.allows(found) }
 
   nodes = scenario.network.nodes
   var candidates = Candidates(scenario)
@@ -47,6 +93,7 @@ pub fn find<E>(scenario: Scenario, attempts: Count, random: fn() -> F64 fails E)
 
   // No choice is to blame for what's been struck out so far.
   candidates.reasons.clear()
+  candidates.steps = 0
 
   // The first attempt follows the tables, so that the chain starts somewhere likely. Most later
   // ones only change what led to the last dead end, or else every part of a large network would
@@ -54,17 +101,19 @@ pub fn find<E>(scenario: Scenario, attempts: Count, random: fn() -> F64 fails E)
   // is left to the fresh attempts, which each succeed at least as often as a forward draw.
   var picks = List.filled(nodes.size, Pick.by_table)
   for tried in 1..=attempts {
+    budget.spent += nodes.size * steps_per_variable
     found = if tried % fresh_period == 0 {
       var fresh_picks = List.filled(nodes.size, Pick.by_table)
-      attempt(scenario, copy candidates, edit fresh_picks, random)
+      attempt(scenario, copy candidates, edit fresh_picks, edit budget, random)
     } else {
-      attempt(scenario, copy candidates, edit picks, random)
+      attempt(scenario, copy candidates, edit picks, edit budget, random)
     }
 
     if found is some(states) { return states }
+    if budget.is_used_up(scenario) { break }
   }
 
-  fail NoCaseFound { attempts }
+  none
 }
 
 // Draws each variable from its open states. Returns none at a dead end, which can only happen where
@@ -73,6 +122,7 @@ fn attempt<E>(
   scenario: Scenario,
   take candidates: Candidates,
   edit picks: [Pick],
+  edit budget: Budget,
   random: fn() -> F64 fails E,
 ) -> List<Size>? {
   claim if succeeds and result is some(found) { scenario.allows(found) }
@@ -89,8 +139,9 @@ fn attempt<E>(
           picks[position] = :by_table
         }
 
-        chances = node.chances(states)
-        chosen = candidates.choose_open(scenario, position, chances, picks[position], random) else {
+        (chances, pick) = (node.chances(states), picks[position])
+        drawn = candidates.choose_open(scenario, position, chances, pick, edit budget, random)
+        chosen = drawn else {
           // By their tables, these would keep making the same likely choices that led nowhere.
           for suspect in candidates.suspects(scenario, position) { picks[suspect] = :evenly }
           return none
@@ -123,13 +174,14 @@ fn Candidates.new(scenario: Scenario) -> Candidates {
 }
 
 // Draws from a variable's open states until one of them can be settled on. Returns none if none
-// can.
+// can, or if one can't and the budget is used up.
 fn Candidates.choose_open<E>(
   edit self,
   scenario: Scenario,
   position: Size,
   chances: [F64],
   pick: Pick,
+  edit budget: Budget,
   random: fn() -> F64 fails E,
 ) -> Size? {
   claim if succeeds and result is some(state) { state < chances.size and chances[state] > 0.0 }
@@ -145,7 +197,10 @@ fn Candidates.choose_open<E>(
       :again(_, _) | :by_table | :evenly => choose(untried, random())
     }
 
-    if @settle(scenario, position, chosen) { return chosen }
+    is_settled = @settle(scenario, position, chosen)
+    budget.spent += replace(edit @steps, 0)
+    if is_settled { return chosen }
+    if budget.is_used_up(scenario) { return none }
     untried[chosen] = 0.0
   }
 
@@ -244,7 +299,7 @@ fn Entries.number(self, nth: Size) -> Size {
 // the last support usually still is one. So this goes once around from there, since reading the
 // whole table each time would take minutes where variables have hundreds of states.
 fn Candidates.find_support(
-  self,
+  edit self,
   node: Node,
   members: [Size],
   entries: Entries,
@@ -253,6 +308,7 @@ fn Candidates.find_support(
   count = node.log_table.size / entries.state_count
   var nth = bookmark
   for _ in 0..count {
+    @steps += 1
     entry = entries.number(nth)
     if node.log_table[entry].is_finite() and @are_open(members, entry) { return nth }
     nth = if nth + 1 < count { nth + 1 } else { 0 }

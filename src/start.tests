@@ -1,5 +1,6 @@
 import random as generator
 
+import ../tests/model { Problem }
 import ../tests/networks { Numbers, hidden_fault, lawn, three_different_coins, yes_no }
 import ./network { Network }
 import ./variable { Variable }
@@ -76,18 +77,25 @@ test "evidence is followed back through several tables to show that it's impossi
   expect find(scenario, 1, () => 0.5) fails ImpossibleValues {}
 }
 
+// Searches as a chain does where looking ahead isn't affordable.
+fn only_search<E>(scenario: Scenario, attempts: Count, random: fn() -> F64 fails E) -> List<Size>? {
+  var budget = Budget { allowed: unlimited }
+  search(scenario, attempts, edit budget, random)
+}
+
 test "after a dead end, the choices that led to it give rare states an even chance" {
-  expect find(hidden_fault(), 1, () => 0.6) fails NoCaseFound { attempts: 1 }
-  expect find(hidden_fault(), 2, () => 0.6) == [1, 1, 0, 1, 1]
+  expect only_search(hidden_fault(), 1, () => 0.6) is none
+  expect only_search(hidden_fault(), 2, () => 0.6) == [1, 1, 0, 1, 1]
 
   // A dead end takes three numbers, so here it's the third attempt that draws the fault.
   var numbers = Numbers { left: List.filled(6, 0.4) + List.filled(3, 0.6) }
-  expect find(hidden_fault(), 3, () => numbers.next()) == [1, 1, 0, 1, 1]
+  expect only_search(hidden_fault(), 3, () => numbers.next()) == [1, 1, 0, 1, 1]
 }
 
-test "the search gives up on three coins that all have to differ" {
+test "the search gives up on three coins that all have to differ, and looking ahead refuses them" {
   var rng = generator.new(1)
-  expect find(three_different_coins(), 20, () => rng.float()) fails NoCaseFound { attempts: 20 }
+  expect only_search(three_different_coins(), 20, () => rng.float()) is none
+  expect find(three_different_coins(), each(2, 20), () => rng.float()) fails ImpossibleValues {}
 }
 
 test "after a dead end, other choices are kept unless their parents changed" {
@@ -97,5 +105,17 @@ test "after a dead end, other choices are kept unless their parents changed" {
 
   // The first attempt takes five numbers, and the second would change the coin if it drew it.
   var numbers = Numbers { left: List.filled(5, 0.4) + List.filled(5, 0.6) }
-  expect find(scenario, 2, () => numbers.next())[..3] == [1, 0, 1]
+  expect (try only_search(scenario, 2, () => numbers.next()))[..3] == [1, 0, 1]
+}
+
+test "a search that's soon over isn't cut short to look ahead in a large knot" {
+  var problem = Problem { variables: [] }
+  problem.add_tangle(dial_count: each(7, 8))
+  problem.variables += hidden_fault().network.nodes.map(node => node.variable)
+  problem.observed += [("differ", "yes"), ("match", "yes")]
+  scenario = problem.scenario()
+
+  var rng = generator.new(each(0..5)), same_rng = copy rng
+  expect only_search(scenario, 1_000, () => rng.float())
+    == find(scenario, 1_000, () => same_rng.float())
 }

@@ -129,10 +129,26 @@ fn check_order(days: Size) {
   })
 }
 
+// Each two of three numbers add up to an odd number, which is impossible.
+fn check_odd_sums(size: Size) {
+  odd_sums = exactly(size * size, 2, row => (row / size + row % size) % 2)
+  network = Network(
+    ["a", "b", "c"].map(name => uniform(name, size)) + [
+      numbered("ab", ["a", "b"], odd_sums),
+      numbered("bc", ["b", "c"], odd_sums),
+      numbered("ca", ["c", "a"], odd_sums),
+    ]
+  )
+
+  scenario = Scenario(network, observed: [("ab", "1"), ("bc", "1"), ("ca", "1")])
+  check("odd sums of {size} numbers", scenario, found => found is none)
+}
+
 fn main() {
   for count in [10, 20, 100] { check_machines(count, List.filled(12, 0.001)) }
   check_machines(10, List.filled_by(12, month => 0.001 * F64(month + 1)))
   check_machines(10, List.filled(11, 0.0) + [0.001])
   for minutes in [60, 120] { check_train(minutes) }
   check_order(365)
+  check_odd_sums(215)  // That's 9,938,375 combinations, which is just within README.md's limit.
 }

@@ -34,7 +34,9 @@ fn Problem.add_flood(edit self, name: Str, chance: F64) {
   @observed.push(("{name} smell", "yes"))
 }
 
-fn short_chain(problem: Problem, seed: Int) -> Sample {
+// Each test is tried within README.md's limit, and also beyond it, where the search is on its own.
+fn short_chain(take problem: Problem, seed: Int) -> Sample {
+  if each(false, true) { problem.add_tangle() }
   var rng = random.new(seed)
   gibbs(problem.scenario(), 1, () => rng.float(), ChainOptions { burn_in: 0 }).0
 }

@@ -4,6 +4,7 @@ import causes {
   ChainOptions, Conflict, Estimate, ImpossibleValues, Network, NoCaseFound, Scenario, Variable,
   gibbs,
 }
+import ./model { Problem }
 import ./networks { hidden_fault, lawn, many_sensors, three_different_coins, yes_no }
 
 test "a chain finds the textbook's chance of rain, and warns of the lawn's zero" {
@@ -124,6 +125,20 @@ test "the search for a start makes as many attempts as it's allowed" {
   twice = ChainOptions { start_attempts: 2 }
   (sample, _) = gibbs(hidden_fault(), 1, () => 0.6, twice)
   expect sample.cases[0].state("fault") == "yes"
+}
 
-  expect gibbs(three_different_coins(), 1, () => 0.6) fails NoCaseFound { attempts: 1_000 }
+test "three coins that all have to differ are impossible, but beyond the limit a chain gives up" {
+  expect gibbs(three_different_coins(), 1, () => 0.6) fails ImpossibleValues {}
+
+  var problem = Problem { variables: ["a", "b", "c"].map(name => yes_no(name, [], [0.5])) }
+  for (first, second) in [("a", "b"), ("b", "c"), ("c", "a")] {
+    problem.variables.push(yes_no(first + second, [first, second], [0.0, 1.0, 1.0, 0.0]))
+    problem.observed.push((first + second, "yes"))
+  }
+
+  problem.add_tangle()
+  expect gibbs(problem.scenario(), 1, () => 0.6) fails NoCaseFound { attempts: 1_000 }
+
+  few = ChainOptions { start_attempts: 20 }
+  expect gibbs(problem.scenario(), 1, () => 0.6, few) fails NoCaseFound { attempts: 20 }
 }

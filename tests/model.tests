@@ -4,6 +4,7 @@
 import random { Rng }
 
 import ../causes { Case, Network, Scenario, Tolerance, Variable }
+import ./networks { yes_no }
 
 pub data Problem {
   variables: List<Variable>,
@@ -148,6 +149,19 @@ pub fn Problem.add_gate(edit self, edit rng: Rng, name: Str = "gate", observed_c
   })
 
   if rng.chance(observed_chance) { @observed.push((name, "yes")) }
+}
+
+// Adds a knot of dials with ten states each. Eight are enough to put the problem beyond README.md's
+// limit. Its evidence is certain, so it adds no dead ends.
+pub fn Problem.add_tangle(edit self, dial_count: Size = 8) {
+  states = List.filled_by(10, n => "{n}")
+  for a in 0..dial_count {
+    @variables.push(Variable { name: "dial {a}", states, table: [List.filled(10, 0.1)] })
+    for b in 0..a {
+      @variables.push(yes_no("tie {a} {b}", ["dial {a}", "dial {b}"], List.filled(100, 1.0)))
+      @observed.push(("tie {a} {b}", "yes"))
+    }
+  }
 }
 
 // Whether a variable is free, and no observed one can be reached from it by going from parent to
