@@ -145,3 +145,38 @@ test "one heavy case outweighs nine whose weights round to 0" {
   typical = weighted(scenario, 10, () => numbers.next()).typical_case()
   expect "{typical}" == "fault=yes, a=yes, b=yes"
 }
+
+// Weighs one case for each number, of a fault whose sensor is observed as "yes".
+fn typical_fault(sensor_chances: [F64], drawn: [F64]) -> Text {
+  network = Network([yes_no("fault", [], [0.5]), yes_no("sensor", ["fault"], sensor_chances)])
+  var numbers = Numbers { left: drawn }
+  sample = weighted(Scenario(network, [("sensor", "yes")]), drawn.size, () => numbers.next())
+  sample.typical_case().state("fault")
+}
+
+test "ninety cases tie with ten that each weigh nine times as much" {
+  network = Network([
+    Variable { name: "fault", states: ["no", "yes"], table: [[0.9, 0.1]] },
+    Variable {
+      name: "sensor",
+      states: ["no", "yes"],
+      parents: ["fault"],
+      table: [[0.9, 0.1], [0.1, 0.9]],
+    },
+  ])
+
+  var rng = random.new(2)
+  sample = weighted(Scenario(network, observed: [("sensor", "yes")]), 100, () => rng.float())
+  expect sample.cases.count(case => "{case}" == "fault=yes, sensor=yes") == 10
+  expect "{sample.typical_case()}" == "fault=no, sensor=yes"
+}
+
+test "one case ties with two of half its weight, and loses to three" {
+  expect typical_fault([0.2, 0.1], [no, yes, yes]) == "no"
+  expect typical_fault([0.2, 0.1], [no, yes, yes, yes]) == "yes"
+}
+
+test "a lead of a trillionth is a tie, and one of two millionths isn't" {
+  expect typical_fault([0.5, 0.5000000000005], [no, yes]) == "no"
+  expect typical_fault([0.5, 0.500001], [no, yes]) == "yes"
+}
