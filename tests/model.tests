@@ -209,7 +209,8 @@ pub fn Problem.allows(self, world: World) -> Bool {
   })
 }
 
-// Gives each variable the first of its states that no other outweighs in these cases.
+// Gives each variable the first of its states whose total weight in these cases falls short of the
+// greatest by at most a billionth of the greatest.
 pub fn Problem.likeliest_states(self, cases: [Case]) -> World {
   var world: World = Map()
   for variable in @variables {
@@ -218,7 +219,8 @@ pub fn Problem.likeliest_states(self, cases: [Case]) -> World {
       holding.map(case => case.weight).sorted().sum()
     })
 
-    winner = totals.find_where(total => totals.all(other => other <= total))
+    greatest = totals.max() else panic("a variable has a state")
+    winner = totals.find_where(total => greatest - total <= greatest / 1e9)
     world[variable.name] = variable.states[winner else panic("some total is the greatest")]
   }
 

@@ -1,4 +1,4 @@
-import random
+import random { Rng }
 
 import causes {
   ChainOptions, Network, NoTypicalCase, Sample, Scenario, UnknownName, Variable, forward, gibbs,
@@ -179,4 +179,39 @@ test "one case ties with two of half its weight, and loses to three" {
 test "a lead of a trillionth is a tie, and one of two millionths isn't" {
   expect typical_fault([0.5, 0.5000000000005], [no, yes]) == "no"
   expect typical_fault([0.5, 0.500001], [no, yes]) == "yes"
+}
+
+// Draws `counts` cases of each state of a cause, in a random order. Each state gives an observed
+// sensor its own chance. Returns the index of the typical state.
+fn typical_cause(edit rng: Rng, sensor_chances: [F64], counts: [Int]) -> Int? {
+  size = counts.size
+  states = List.filled_by(size, n => "{n}")
+  cause = Variable { name: "cause", states, table: [List.filled(size, 1.0 / F64(size))] }
+  network = Network([cause, yes_no("sensor", ["cause"], sensor_chances)])
+  var numbers = Numbers { left: [] }
+  for n, count in counts { numbers.left.grow_by(count, (F64(n) + 0.5) / F64(size)) }
+  rng.shuffle(edit numbers.left)
+
+  sample = weighted(Scenario(network, [("sensor", "yes")]), counts.sum(), () => numbers.next())
+  sample.typical_case().state("cause").to_int()
+}
+
+test "the typical state is the first with the greatest total, by exact arithmetic" (seed: u32) {
+  var rng = random.new(seed)
+  scale = 10.0.powi(-rng.between(2, 200))
+  parts = List.filled_by(4, _ => [1, 2, 3, 4, 5, 6, 10, 12, 15, 20][rng.below(10)])
+
+  // Most states come to just 60 parts, and the others have one case more or less.
+  counts = parts.map(part => 60 / part + [-1, 0, 0, 0, 0, 1][rng.below(6)])
+  totals = List.filled_by(parts.size, n => parts[n] * counts[n])
+  expect typical_cause(edit rng, parts.map(part => F64(part) * scale), counts)
+    == totals.find(try totals.max())
+}
+
+test "a state ties if it's within a billionth of the greatest, however many cases there are" {
+  var rng = random.new(1)
+  counts = List.filled(3, each(1, 1_000))
+
+  // The second is within a billionth of both of the others, which aren't of each other.
+  expect typical_cause(edit rng, [1.0 - 1.01e-9, 1.0 - 0.99e-9, 1.0], counts) == 1
 }
