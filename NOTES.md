@@ -34,6 +34,9 @@
 16. Within README.md's limit, and with the default options for the search, a chain starts whenever
     my evidence is possible, and says that it's impossible whenever it isn't. That's so for any
     random numbers, and any order of listing the variables.
+17. States whose total weights differ only by rounding tie in a typical case. A state ties for the
+    lead if its total falls short of the greatest by at most a billionth of the greatest, and the
+    first declared of those wins.
 
 ## Other rules
 - A variable that's both forced into a state and observed in it counts as forced.
@@ -66,9 +69,8 @@
 - A group's members are in the order that it first names them, and `GroupTooLarge` lists them so.
   Another order draws by the same chances, but can give other cases from the same numbers.
 - Redrawing a group uses one random number, however many members it has.
-- For the typical case, a state's total adds up its cases' weights as floats, lightest first. So the
-  same weights tie in whatever order they were drawn, even if the states' estimates differ in their
-  last digits. A weight that's too small to change a total doesn't break a tie.
+- States that tie in the typical case can have slightly different estimates, which aren't rounded
+  to match.
 - When the tables rule out the likeliest states together, the typical case is refused. No other
   case is given in its place.
 - A tie goes to the first state even if that gives `NoTypicalCase` and another wouldn't.

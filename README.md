@@ -172,8 +172,9 @@ estimate gets its own, by the first rule that fits:
   so light that p rounds to 0 or 1, it's Kish's.
 
 ## The typical case
-A variable's *likeliest* state is the one with the greatest total weight over the sample's cases. Of
-states that tie, it's the one that was declared first. The typical case has all of those, and a
+A variable's *likeliest* state is the one with the greatest total weight over the sample's cases. A
+state ties for the lead if its total falls short of the greatest by at most a billionth of the
+greatest, and the first declared of those wins. The typical case has all of the winners, and a
 weight of 1. It needn't have been drawn, and finding it uses no random numbers.
 
 Each state wins by itself, so together they can be unlikely, or even impossible. Say that an alarm
@@ -284,9 +285,9 @@ numbers are. The proofs take those numbers from a closure that reads an arbitrar
 - An event only counts as settled by the observed and forced values if it holds in all possible
   cases or in none. The effective size that it then gets is only tested.
 - A typical case has a weight of 1, and each value that was observed or forced. Every other variable
-  has the state with the greatest total weight in the sample, or the first of those that tie. The
-  proof is of rounded totals, so for `weighted`, an exact tie can go to a later state. That the
-  order of the cases makes no difference is only tested.
+  has the first state whose total weight in the sample is within a billionth of the greatest. The
+  proof is of exact totals of the cases' weights, each rounded down to a multiple of 2^-62. That the
+  weights are accurate enough for an exact tie to count as one is only tested.
 - Every call checks that the typical case is possible, and refuses it only if your tables rule it
   out.
 

@@ -130,13 +130,11 @@ fn Sample.is_settled(self, wanted: [Value]) -> Bool {
     or wanted.any(value => not roles[value.position].admits(value.state))
 }
 
-// Returns the case in which each variable has the state with the greatest total weight, or the
-// first that was declared of those that tie. It needn't have been drawn, and its weight is 1. Each
-// state wins by itself, so a zero in a table can rule them out together, and then this fails.
+// Returns the case in which each variable has the first of its states whose total weight is within
+// a billionth of the greatest. It needn't have been drawn, and its weight is 1. Each state wins by
+// itself, so a zero in a table can rule them out together, and then this fails.
 pub fn Sample.typical_case(self) -> Case fails NoTypicalCase {
-  claim if succeeds {
-    @are_likeliest(result.states, @lightest_first()) and result.weight == 1.0
-  }
+  claim if succeeds { @are_likeliest(result.states) and result.weight == 1.0 }
 
   // Like a case that was drawn, it has the given values and is possible.
   claim if succeeds {
@@ -157,50 +155,49 @@ pub fn Sample.typical_case(self) -> Case fails NoTypicalCase {
 }
 
 fn Sample.likeliest_states(self) -> List<Size> {
-  claim @are_likeliest(result, @lightest_first())
+  claim @are_likeliest(result)
 
   totals = @total_weights()
   List.filled_by(totals.size, position => match @scenario.roles[position] {
-    :free => Size(totals[position].find_max_by(total => total) else panic("a variable has a state"))
+    :free => first_leader(totals[position])
     :observed(given) | :forced(given) => given
   })
 }
 
-// Returns the total weight of each state of each variable.
-fn Sample.total_weights(self) -> List<List<F64>> {
-  claim @are_totals(result, @lightest_first())
+// Each weight has been rounded, so totals that should be equal seldom quite are.
+fn first_leader(totals: [i128]) -> Size {
+  greatest = totals.max() else panic("a variable has a state")
+  totals.find_where(total => greatest - total <= greatest / 1_000_000_000)
+    else panic("the greatest ties with itself")
+}
 
-  var totals = @scenario.network.nodes.map(node => List.filled(node.variable.states.size, 0.0))
+// Weights are added up as whole numbers of units. As floats, the totals of a hundred million cases
+// could drift apart by more than a tie allows.
+const units_per_weight = F64(1 << 62)
 
-  // In the order that they were drawn, the same weights could round differently and miss a tie.
-  order = @lightest_first()
-  for done, index in order {
-    invariant @are_totals(totals, order[..done])
+// Returns the total weight of each state of each variable, in units.
+fn Sample.total_weights(self) -> List<List<i128>> {
+  claim @are_totals(result, @cases)
 
-    @cases[index].add_weight_to(edit totals)
+  var totals = @scenario.network.nodes.map(node => List.filled(node.variable.states.size, i128(0)))
+  for done, case in @cases {
+    invariant @are_totals(totals, @cases[..done])
+
+    case.add_weight_to(edit totals)
   }
 
   totals
 }
 
-fn Case.add_weight_to(self, edit totals: [List<F64>]) {
+fn Case.add_weight_to(self, edit totals: [List<i128>]) {
   claim every position, before in old totals {
     totals[position].size == before.size and every state, total in before {
-      identical(
-        totals[position][state],
-        if @states.get(position) == state { total + @weight } else { total },
-      )
+      totals[position][state] == total + @units_for(position, state)
     }
   }
 
-  for position, state in @states { totals[position][state] += @weight }
-}
-
-// Returns the indexes of the cases, in order of weight.
-fn Sample.lightest_first(self) -> List<Int> {
-  claim is_permutation(result, range_list(0, @cases.size))
-
-  List.filled_by(@cases.size, index => index).sorted_by(index => @cases[index].weight)
+  units = (@weight * units_per_weight).to_int(low: 0) else panic("a weight is from 0 to 1")
+  for position, state in @states { totals[position][state] += units }
 }
 
 // The rest is only for proofs.
@@ -229,38 +226,46 @@ pub spec fn Sample.is_unweighted(self) -> Bool {
   every case in @cases { case.weight == 1.0 }
 }
 
-// Whether each variable has its observed or forced state, or else the first that no other
-// outweighs.
-spec fn Sample.are_likeliest(self, states: [Size], order: [Int]) -> Bool {
+// Whether each variable has its observed or forced state, or else the first that ties for the lead.
+spec fn Sample.are_likeliest(self, states: [Size]) -> Bool {
   states.size == @scenario.roles.size and every position, role in @scenario.roles {
     role.admits(states[position])
       and if role is :free {
-        most = @total_weight(order, position, states[position])
-        every state in 0..@scenario.network.nodes[position].variable.states.size {
-          total = @total_weight(order, position, state)
-          not total > most and if total == most { states[position] <= state }
-        }
+        @ties_for_lead(position, states[position])
+          and every earlier in 0..states[position] { not @ties_for_lead(position, earlier) }
       }
   }
 }
 
-spec fn Sample.are_totals(self, totals: [List<F64>], order: [Int]) -> Bool {
-  totals.size == @scenario.network.nodes.size and every position, node in @scenario.network.nodes {
-    totals[position].size == node.variable.states.size and every state, total in totals[position] {
-      identical(total, @total_weight(order, position, state))
-    }
+// Whether a state's total weight falls short of no other's by over a billionth of that one.
+spec fn Sample.ties_for_lead(self, position: Size, state: Int) -> Bool {
+  every other in 0..@scenario.network.state_count(position) {
+    rival = total_weight(@cases, position, other)
+    (rival - total_weight(@cases, position, state)) * 1_000_000_000 <= rival
   }
 }
 
-// Adds up the weights of the cases in which a variable has a state. `order` has the cases' indexes.
-spec fn Sample.total_weight(self, order: [Int], position: Int, state: Int) -> F64 {
-  last = order.last() else return 0.0
-  earlier = @total_weight(order[..order.size - 1], position, state)
-  case = @cases.get(last) else return earlier
-  if case.states.get(position) is some(own) and own == state {
-    earlier + case.weight
+spec fn Sample.are_totals(self, totals: [List<i128>], cases: [Case]) -> Bool {
+  totals.size == @scenario.network.nodes.size and every position, node in @scenario.network.nodes {
+    totals[position].size == node.variable.states.size
+      and every state, total in totals[position] { total == total_weight(cases, position, state) }
+  }
+}
+
+// Adds up the weights of the cases in which a variable has a state.
+spec fn total_weight(cases: [Case], position: Int, state: Int) -> Int {
+  claim result >= 0
+
+  last = cases.last() else return 0
+  total_weight(cases[..cases.size - 1], position, state) + last.units_for(position, state)
+}
+
+// The case's weight as a whole number of units of 2^-62, or 0 if the variable has another state.
+spec fn Case.units_for(self, position: Int, state: Int) -> Int {
+  if @states.get(position) is some(own) and own == state {
+    (@weight * F64(1 << 62)).to_int(low: 0) else 0
   } else {
-    earlier
+    0
   }
 }
 
