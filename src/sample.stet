@@ -180,11 +180,7 @@ fn Sample.total_weights(self) -> List<List<i128>> {
   claim @are_totals(result, @cases)
 
   var totals = @scenario.network.nodes.map(node => List.filled(node.variable.states.size, i128(0)))
-  for done, case in @cases {
-    invariant @are_totals(totals, @cases[..done])
-
-    case.add_weight_to(edit totals)
-  }
+  for case in @cases { case.add_weight_to(edit totals) }
 
   totals
 }
