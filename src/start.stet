@@ -118,6 +118,7 @@ fn search<E>(
 
 // Draws each variable from its open states. Returns none at a dead end, which can only happen where
 // two variables are linked by more than one path. `picks` then says how to try again.
+// It also stops if a choice has to be taken back once the budget is used up.
 fn attempt<E>(
   scenario: Scenario,
   take candidates: Candidates,
