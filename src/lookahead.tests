@@ -8,7 +8,9 @@ fn draw_from<E>(scenario: Scenario, random: fn() -> F64 fails E) -> List<Size>? 
   draw(scenario, find_clusters(scenario) else panic("it's within the limit"), random)
 }
 
-test "three coins can't all differ" { expect draw_from(three_different_coins(), () => 0.5) is none }
+test "three coins can't all differ" {
+  expect draw_from(three_different_coins().scenario(), () => 0.5) is none
+}
 
 test "a negative zero rules a state out, and the smallest float doesn't" {
   problem = Problem {

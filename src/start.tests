@@ -30,8 +30,8 @@ test "a cause is found even if its chance is the smallest float" {
 
 test "values that a table rules out are refused, unless its variable is forced" {
   dry = [("sprinkler", "no"), ("rain", "no")]
-  expect find(Scenario(lawn(), dry + [("wet", "yes")]), 1, () => 0.5) fails ImpossibleValues {}
-  expect find(Scenario(lawn(), dry, forced: [("wet", "yes")]), 1, () => 0.5) == [1, 0, 0, 1]
+  expect find(lawn(dry + [("wet", "yes")]).scenario(), 1, () => 0.5) fails ImpossibleValues {}
+  expect find(lawn(dry, forced: [("wet", "yes")]).scenario(), 1, () => 0.5) == [1, 0, 0, 1]
 }
 
 test "a choice that leaves no way to go on is taken back" {
@@ -84,22 +84,27 @@ fn only_search<E>(scenario: Scenario, attempts: Count, random: fn() -> F64 fails
 }
 
 test "after a dead end, the choices that led to it give rare states an even chance" {
-  expect only_search(hidden_fault(), 1, () => 0.6) is none
-  expect only_search(hidden_fault(), 2, () => 0.6) == [1, 1, 0, 1, 1]
+  expect only_search(hidden_fault().scenario(), 1, () => 0.6) is none
+  expect only_search(hidden_fault().scenario(), 2, () => 0.6) == [1, 1, 0, 1, 1]
 
   // A dead end takes three numbers, so here it's the third attempt that draws the fault.
   var numbers = Numbers { left: List.filled(6, 0.4) + List.filled(3, 0.6) }
-  expect only_search(hidden_fault(), 3, () => numbers.next()) == [1, 1, 0, 1, 1]
+  expect only_search(hidden_fault().scenario(), 3, () => numbers.next()) == [1, 1, 0, 1, 1]
 }
 
 test "the search gives up on three coins that all have to differ, and looking ahead refuses them" {
   var rng = generator.new(1)
-  expect only_search(three_different_coins(), 20, () => rng.float()) is none
-  expect find(three_different_coins(), each(2, 20), () => rng.float()) fails ImpossibleValues {}
+  expect only_search(three_different_coins().scenario(), 20, () => rng.float()) is none
+  expect find(
+    three_different_coins().scenario(),
+    each(2, 20),
+    () => rng.float(),
+  ) fails ImpossibleValues {}
 }
 
 test "after a dead end, other choices are kept unless their parents changed" {
-  scenario = hidden_fault([yes_no("coin", [], [0.5]), yes_no("leak", ["fault"], [1e-9, 0.9])])
+  scenario =
+    hidden_fault([yes_no("coin", [], [0.5]), yes_no("leak", ["fault"], [1e-9, 0.9])]).scenario()
   expect scenario.network.nodes.first_items(4).map(node => node.variable.name)
     == ["fault", "coin", "leak", "a"]
 
@@ -111,8 +116,8 @@ test "after a dead end, other choices are kept unless their parents changed" {
 test "a search that's soon over isn't cut short to look ahead in a large knot" {
   var problem = Problem { variables: [] }
   problem.add_tangle(dial_count: each(7, 8))
-  problem.variables += hidden_fault().network.nodes.map(node => node.variable)
-  problem.observed += [("differ", "yes"), ("match", "yes")]
+  problem.variables += hidden_fault().variables
+  problem.observed += hidden_fault().observed
   scenario = problem.scenario()
 
   var rng = generator.new(each(0..5)), same_rng = copy rng

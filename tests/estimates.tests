@@ -4,7 +4,7 @@ import ./networks { Numbers, lawn }
 
 test "an estimate is the share of the weight that agrees with it" {
   var numbers = Numbers { left: [0.4, 0.5, 0.5, 0.6, 0.5, 0.5] }
-  sample = weighted(Scenario(lawn(), observed: [("sprinkler", "yes")]), 2, () => numbers.next())
+  sample = weighted(lawn(observed: [("sprinkler", "yes")]).scenario(), 2, () => numbers.next())
 
   // The clear day has a weight of 1, and the cloudy and rainy one has 0.2.
   cloudy = sample.estimate("cloudy", "yes")
@@ -25,12 +25,12 @@ test "each state is estimated, in the order that they were declared" {
 
 test "only the cases that forward sampling kept count toward its effective size" {
   var numbers = Numbers { left: [0.4, 0.4, 0.6, 0.6, 0.6, 0.6] }
-  sample = forward(Scenario(lawn(), observed: [("cloudy", "yes")]), 3, () => numbers.next())
+  sample = forward(lawn(observed: [("cloudy", "yes")]).scenario(), 3, () => numbers.next())
   expect sample.estimate("cloudy", "yes") == Estimate { chance: 1.0, effective_size: 1.0 }
 }
 
 test "a misspelled name is refused, and isn't given a chance of 0" {
-  sample = forward(Scenario(lawn()), 1, () => 0.5)
+  sample = forward(lawn().scenario(), 1, () => 0.5)
   expect sample.estimate("rain", "Yes") fails UnknownName.state("rain", "Yes")
   expect sample.estimate("Rain", "yes") fails UnknownName.variable("Rain")
   expect sample.estimate_each("snow") fails UnknownName.variable("snow")
@@ -38,11 +38,11 @@ test "a misspelled name is refused, and isn't given a chance of 0" {
 
 test "seeing the sprinkler on suggests a clear sky, and turning it on doesn't" {
   var rng = random.new(1)
-  seen = weighted(Scenario(lawn(), observed: [("sprinkler", "yes")]), 20_000, () => rng.float())
+  seen = weighted(lawn(observed: [("sprinkler", "yes")]).scenario(), 20_000, () => rng.float())
   expect seen.estimate("cloudy", "yes").chance.is_near(1.0 / 6.0, 0.015)
   expect seen.estimate("rain", "yes").chance.is_near(0.3, 0.015)
 
-  forced = weighted(Scenario(lawn(), forced: [("sprinkler", "yes")]), 20_000, () => rng.float())
+  forced = weighted(lawn(forced: [("sprinkler", "yes")]).scenario(), 20_000, () => rng.float())
   expect forced.estimate("cloudy", "yes").chance.is_near(0.5, 0.015)
   expect forced.estimate("wet", "yes").chance.is_near(0.945, 0.015)
 }

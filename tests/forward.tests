@@ -3,7 +3,7 @@ import ./networks { Numbers, OutOfNumbers, lawn }
 
 test "each variable takes one number, and is drawn from the row that its parents select" {
   var numbers = Numbers { left: [0.6, 0.6, 0.6, 0.6, 0.4, 0.6, 0.6, 0.05] }
-  sample = forward(Scenario(lawn()), 2, () => numbers.next())
+  sample = forward(lawn().scenario(), 2, () => numbers.next())
   expect sample.cases.map(case => "{case}")
     == ["cloudy=yes, sprinkler=no, rain=yes, wet=yes", "cloudy=no, sprinkler=yes, rain=no, wet=no"]
 
@@ -21,24 +21,24 @@ test "a row that was rounded is scaled, so that no state gets all of the differe
 
 test "a draw is dropped as soon as it disagrees with the evidence" {
   var numbers = Numbers { left: [0.4, 0.6, 0.6, 0.6, 0.6] }
-  sample = forward(Scenario(lawn(), observed: [("cloudy", "yes")]), 2, () => numbers.next())
+  sample = forward(lawn(observed: [("cloudy", "yes")]).scenario(), 2, () => numbers.next())
   expect sample.cases.map(case => "{case}") == ["cloudy=yes, sprinkler=no, rain=yes, wet=yes"]
 }
 
 test "a variable can be forced into a state that its table rules out" {
-  sample = forward(Scenario(lawn(), forced: [("wet", "yes")]), 1, () => 0.0)
+  sample = forward(lawn(forced: [("wet", "yes")]).scenario(), 1, () => 0.0)
   expect "{sample.cases[0]}" == "cloudy=no, sprinkler=no, rain=no, wet=yes"
 }
 
 test "impossible evidence gives a failure, and not an empty sample" {
-  scenario = Scenario(lawn(), observed: [("sprinkler", "no"), ("rain", "no"), ("wet", "yes")])
+  scenario = lawn(observed: [("sprinkler", "no"), ("rain", "no"), ("wet", "yes")]).scenario()
   expect forward(scenario, 9, () => 0.3) fails NoCaseFound { attempts: 9 }
 }
 
 test "a source of numbers that fails or is out of range stops the work" {
   var numbers = Numbers { left: [0.5] }
-  expect forward(Scenario(lawn()), 1, () => numbers.next()) fails OutOfNumbers {}
-  expect forward(Scenario(lawn()), 1, () => 1.0) fails BadRandomNumber { .. }
+  expect forward(lawn().scenario(), 1, () => numbers.next()) fails OutOfNumbers {}
+  expect forward(lawn().scenario(), 1, () => 1.0) fails BadRandomNumber { .. }
 }
 
 test "a network of no variables has empty cases" {

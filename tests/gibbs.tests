@@ -9,7 +9,7 @@ import ./networks { hidden_fault, lawn, many_sensors, three_different_coins, yes
 
 test "a chain finds the textbook's chance of rain, and warns of the lawn's zero" {
   var rng = random.new(1)
-  scenario = Scenario(lawn(), observed: [("wet", "yes")])
+  scenario = lawn(observed: [("wet", "yes")]).scenario()
   (sample, warning) = gibbs(scenario, 20_000, () => rng.float())
   expect sample.cases.size == 20_000 and sample.cases.all(case => case.weight == 1.0)
   expect sample.estimate("rain", "yes").chance.is_near(0.7079, 0.025)
@@ -65,7 +65,7 @@ test "a sticky chain's effective size matches how far its estimates scatter" {
 
 test "an estimate that the given values settle has every case behind it" {
   wet = ("wet", "yes")
-  scenario = each(Scenario(lawn(), observed: [wet]), Scenario(lawn(), forced: [wet]))
+  scenario = each(lawn(observed: [wet]).scenario(), lawn(forced: [wet]).scenario())
   (sample, _) = gibbs(scenario, 10, () => 0.5)
   expect sample.estimate("wet", "yes") == Estimate { chance: 1.0, effective_size: 10.0 }
   expect sample.estimate_joint([("wet", "no"), ("rain", "no")])
@@ -77,7 +77,7 @@ test "joining given values to an event doesn't change its estimate" {
   wet = ("wet", "yes")
   cloudy = ("cloudy", "no")
   rain = ("rain", "yes")
-  scenario = Scenario(lawn(), observed: [wet], forced: [cloudy])
+  scenario = lawn(observed: [wet], forced: [cloudy]).scenario()
   (sample, _) = gibbs(scenario, 1_000, () => rng.float())
   alone = sample.estimate_joint([rain])
   expect 1.0 < alone.effective_size < 1_000.0
@@ -86,7 +86,8 @@ test "joining given values to an event doesn't change its estimate" {
 
 test "a variable with thousands of children is still redrawn by the right chances" {
   var rng = random.new(1)
-  (sample, _) = gibbs(many_sensors(), 1_000, () => rng.float(), ChainOptions { burn_in: 0 })
+  (sample, _) =
+    gibbs(many_sensors().scenario(), 1_000, () => rng.float(), ChainOptions { burn_in: 0 })
   expect sample.estimate("fault", "yes").chance.is_near(0.8, 0.05)
 }
 
@@ -97,20 +98,20 @@ fn printed_chain(scenario: Scenario, count: Int, options: ChainOptions) -> List<
 }
 
 test "burn-in and thinning leave out sweeps of the same chain" {
-  scenario = each(Scenario(lawn()), Scenario(lawn(), observed: [("wet", "yes")]))
+  scenario = each(lawn().scenario(), lawn(observed: [("wet", "yes")]).scenario())
   every_sweep = printed_chain(scenario, 65, ChainOptions { burn_in: 0 })
   thinned = printed_chain(scenario, 20, ChainOptions { burn_in: 5, sweeps_per_case: 3 })
   expect thinned == List.filled_by(20, index => every_sweep[7 + 3 * index])
 }
 
 test "a chain is free to leave its start" {
-  scenario = each(Scenario(lawn()), Scenario(lawn(), observed: [("wet", "yes")]))
+  scenario = each(lawn().scenario(), lawn(observed: [("wet", "yes")]).scenario())
   cases = printed_chain(scenario, 100, ChainOptions { burn_in: 0, start: [("cloudy", "yes")] })
   expect cases.any(case => case.starts_with("cloudy=no"))
 }
 
 test "a start has to agree with the evidence and the tables" {
-  scenario = Scenario(lawn(), observed: [("wet", "yes")])
+  scenario = lawn(observed: [("wet", "yes")]).scenario()
   dry = ChainOptions { start: [("wet", "no")] }
   expect gibbs(scenario, 1, () => 0.5, dry) fails Conflict { variable: "wet" }
 
@@ -120,21 +121,16 @@ test "a start has to agree with the evidence and the tables" {
 
 test "the search for a start makes as many attempts as it's allowed" {
   once = ChainOptions { start_attempts: 1 }
-  expect gibbs(hidden_fault(), 1, () => 0.6, once) fails NoCaseFound { attempts: 1 }
+  expect gibbs(hidden_fault().scenario(), 1, () => 0.6, once) fails NoCaseFound { attempts: 1 }
 
   twice = ChainOptions { start_attempts: 2 }
-  (sample, _) = gibbs(hidden_fault(), 1, () => 0.6, twice)
+  (sample, _) = gibbs(hidden_fault().scenario(), 1, () => 0.6, twice)
   expect sample.cases[0].state("fault") == "yes"
 }
 
 test "three coins that all have to differ are impossible, but beyond the limit a chain gives up" {
-  expect gibbs(three_different_coins(), 1, () => 0.6) fails ImpossibleValues {}
-
-  var problem = Problem { variables: ["a", "b", "c"].map(name => yes_no(name, [], [0.5])) }
-  for (first, second) in [("a", "b"), ("b", "c"), ("c", "a")] {
-    problem.variables.push(yes_no(first + second, [first, second], [0.0, 1.0, 1.0, 0.0]))
-    problem.observed.push((first + second, "yes"))
-  }
+  var problem = three_different_coins()
+  expect gibbs(problem.scenario(), 1, () => 0.6) fails ImpossibleValues {}
 
   problem.add_tangle()
   expect gibbs(problem.scenario(), 1, () => 0.6) fails NoCaseFound { attempts: 1_000 }

@@ -24,14 +24,14 @@ pub fn expect_chances(sample: Sample, exact: [(Str, F64)]) {
 
 test "a group moves freely between two rare faults, even if it starts from one" {
   start: List<(Str, Str)> = if each(false, true) { [("f", "yes")] } else { [] }
-  (sample, warning) = chain(two_faults(), each(0..10), [["f", "g"]], start)
+  (sample, warning) = chain(two_faults().scenario(), each(0..10), [["f", "g"]], start)
   expect_chances(sample, [("f", 0.5), ("outage", 0.45)])
   expect sample.estimate("f", "yes").effective_size > 5_000.0
   expect warning is none
 }
 
 fn printed_cases(groups: List<List<Text>>) -> List<Text> {
-  (sample, _) = chain(two_faults(), 1, groups)
+  (sample, _) = chain(two_faults().scenario(), 1, groups)
   sample.cases.map(case => "{case}")
 }
 

@@ -25,27 +25,27 @@ fn expect_habits(problem: Problem, seed: Int, exact: [F64; 3], start: [(Text, Te
 }
 
 test "habits that aren't observed don't hold a chain in place" {
-  expect_habits(Problem { variables: customers() }, each(0..20), [0.5, 0.5, 0.41])
+  expect_habits(customers(), each(0..20), [0.5, 0.5, 0.41])
 }
 
 test "a chain leaves a start in which a parent has every habit" {
   var start = all_twenty("habit")
   start.push(("parent", "yes"))
-  expect_habits(Problem { variables: customers() }, each(0..20), [0.5, 0.5, 0.41], start)
+  expect_habits(customers(), each(0..20), [0.5, 0.5, 0.41], start)
 }
 
 test "seeing one habit tells a chain about the others" {
-  problem = Problem { variables: customers(), observed: [("habit 0", "yes")] }
+  problem = Problem { ..customers(), observed: [("habit 0", "yes")] }
   expect_habits(problem, each(0..20), [0.9, 0.82, 0.73])
 }
 
 test "forcing one habit tells a chain nothing about the others" {
-  problem = Problem { variables: customers(), forced: [("habit 0", "yes")] }
+  problem = Problem { ..customers(), forced: [("habit 0", "yes")] }
   expect_habits(problem, each(0..20), [0.5, 0.5, 0.41])
 }
 
 test "habits that only reach the evidence through forced coupons don't hold a chain in place" {
-  var variables = customers()
+  var variables = customers().variables
   for n in 0..20 {
     variables.push(yes_no("coupon {n}", ["habit {n}"], [0.2, 0.7]))
     variables.push(yes_no("visit {n}", ["coupon {n}"], [0.3, 0.6]))
@@ -56,7 +56,7 @@ test "habits that only reach the evidence through forced coupons don't hold a ch
 }
 
 fn start_lawn(start: List<(Str, Str)>) {
-  _ = gibbs(Scenario(lawn()), 1, () => 0.5, ChainOptions { start })
+  _ = gibbs(lawn().scenario(), 1, () => 0.5, ChainOptions { start })
 }
 
 test "a start that only names loose variables still has to be possible" {

@@ -57,7 +57,7 @@ test "weighting finds a rare fault's chance, and its effective size matches the 
 }
 
 fn rival_faults() -> Scenario {
-  two_faults([0, 1, 1, 2].map(fault_count => 1.0 - 0.999 * 0.1.powi(fault_count)))
+  two_faults([0, 1, 1, 2].map(fault_count => 1.0 - 0.999 * 0.1.powi(fault_count))).scenario()
 }
 
 test "a chain can stay with one of two rare faults, with no warning and a large effective size" {
@@ -98,7 +98,7 @@ test "a chance that's finer than the random numbers may never be drawn" {
 // Nothing is rare here. Each habit has a weak clue that's observed. Ten clues are for their habits
 // and ten against, so they cancel out for the parent.
 fn habits_with_clues() -> Scenario {
-  var variables = customers(), observed = List<(Str, Str)>()
+  var variables = customers().variables, observed = List<(Str, Str)>()
   clues = List.filled_by(20, n => "clue {n}")
   for n, clue in clues {
     variables.push(yes_no(clue, ["habit {n}"], [0.45, 0.55]))
@@ -128,7 +128,7 @@ test "many effects can hold a common cause in place, with no warning and a large
 
 test "whole cases aren't held in place by many effects" {
   var rng = random.new(1)
-  unseen = Scenario(Network(customers()))
+  unseen = customers().scenario()
   by_forward = forward(unseen, count, () => rng.float())
   by_weight = weighted(unseen, count, () => rng.float())
   expect by_forward.estimate("habit 0", "yes").chance.is_near(0.5, 0.02)

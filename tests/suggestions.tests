@@ -12,7 +12,7 @@ fn in_order(groups: [List<Text>]) -> List<List<Text>> {
 }
 
 test "two faults with the same symptoms are suggested once" {
-  expect in_order(suggest_groups(two_faults())) == [["f", "g"]]
+  expect in_order(suggest_groups(two_faults().scenario())) == [["f", "g"]]
 }
 
 // Lauritzen and Spiegelhalter's chest clinic, in which "either" is a logic gate.

@@ -127,7 +127,7 @@ test "it isn't refused for being unlikely, even beyond what a float can hold" {
   false_alarms = yes_no("alarm", ["f", "g", "h"], [1e-200] + List.filled(7, 1.0))
   sample = three_faults([1e-5, 1e-5, 1e-5], false_alarms)
   expect "{sample.typical_case()}" == "f=no, g=no, h=no, alarm=yes"
-  expect weighted(many_sensors(), 1, () => yes).typical_case().state("fault") == "yes"
+  expect weighted(many_sensors().scenario(), 1, () => yes).typical_case().state("fault") == "yes"
 }
 
 test "a variable can be forced into a state that its table rules out" {

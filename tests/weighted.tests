@@ -3,8 +3,7 @@ import ./networks { Numbers, lawn, many_sensors, yes_no }
 
 test "a case is weighted by how likely it makes the evidence" {
   var numbers = Numbers { left: [0.4, 0.5, 0.5, 0.6, 0.5, 0.5] }
-  cases =
-    weighted(Scenario(lawn(), observed: [("sprinkler", "yes")]), 2, () => numbers.next()).cases
+  cases = weighted(lawn(observed: [("sprinkler", "yes")]).scenario(), 2, () => numbers.next()).cases
   expect "{cases[0]}" == "cloudy=no, sprinkler=yes, rain=no, wet=yes"
   expect "{cases[1]}" == "cloudy=yes, sprinkler=yes, rain=yes, wet=yes"
   expect cases[0].weight == 1.0 and cases[1].weight.is_near(0.1 / 0.5, 1e-12)
@@ -12,12 +11,12 @@ test "a case is weighted by how likely it makes the evidence" {
 
 test "a forced value adds no weight" {
   var numbers = Numbers { left: [0.4, 0.5, 0.5, 0.6, 0.5, 0.5] }
-  cases = weighted(Scenario(lawn(), forced: [("sprinkler", "yes")]), 2, () => numbers.next()).cases
+  cases = weighted(lawn(forced: [("sprinkler", "yes")]).scenario(), 2, () => numbers.next()).cases
   expect cases.map(case => case.weight) == [1.0, 1.0]
 }
 
 test "a case that rules out the evidence is left out" {
-  scenario = Scenario(lawn(), observed: [("wet", "yes")])
+  scenario = lawn(observed: [("wet", "yes")]).scenario()
   var numbers = Numbers { left: [0.0, 0.0, 0.0, 0.0, 0.0, 0.9] }
   cases = weighted(scenario, 2, () => numbers.next()).cases
   expect cases.map(case => "{case}") == ["cloudy=no, sprinkler=no, rain=yes, wet=yes"]
@@ -38,7 +37,7 @@ test "a draw takes no more numbers once it has ruled out the evidence" {
 
 test "evidence too unlikely for a float still gives the right weights" {
   var numbers = Numbers { left: [0.1, 0.9] }
-  cases = weighted(many_sensors(), 2, () => numbers.next()).cases
+  cases = weighted(many_sensors().scenario(), 2, () => numbers.next()).cases
   expect cases[0].weight.is_near(0.25, 1e-9) and cases[1].weight == 1.0
 }
 
