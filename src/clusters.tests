@@ -1,7 +1,7 @@
 import random
 
-import ../tests/model { Problem }
-import ../tests/networks { yes_no }
+import ../tests/support/model { Problem }
+import ../tests/support/networks { yes_no }
 import ./variable { Variable }
 
 // Observes a variable with a zero in its table, which links two variables that have `sizes` states.

@@ -1,7 +1,9 @@
 import random as generator
 
-import ../tests/model { Problem, random_problem, state_in }
-import ../tests/networks { Numbers, three_different_coins, yes_no }
+import ../tests/support/builders { add_gate, random_problem }
+import ../tests/support/model { Problem, state_in }
+import ../tests/support/networks { three_different_coins, yes_no }
+import ../tests/support/numbers { Numbers }
 import ./clusters { find_clusters }
 
 fn draw_from<E>(scenario: Scenario, random: fn() -> F64 fails E) -> List<Size>? {
@@ -26,7 +28,10 @@ test "each variable is drawn by its table, from the states that a possible case 
 ) {
   var rng = generator.new(seed), numbers = Numbers { left: [] }
   var problem = random_problem(edit rng, has_zeros: rng.chance(0.5))
-  for n in 0..rng.below(5) { problem.add_gate(edit rng, "gate {n}", observed_chance: 0.8) }
+  for n in 0..rng.below(5) {
+    add_gate(edit problem, edit rng, "gate {n}", observed_chance: 0.8)
+  }
+
   scenario = problem.scenario()
   var possible = problem.possible_worlds()
   if possible.is_empty() {

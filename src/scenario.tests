@@ -1,4 +1,4 @@
-import ../tests/networks { lawn }
+import ../tests/support/networks { lawn }
 
 test "each variable is free, observed or forced" {
   scenario = lawn(observed: [("wet", "yes")], forced: [("sprinkler", "no")]).scenario()

@@ -1,7 +1,9 @@
 import random as generator
 
-import ../tests/model { Problem }
-import ../tests/networks { Numbers, hidden_fault, lawn, three_different_coins, yes_no }
+import ../tests/support/builders { add_tangle }
+import ../tests/support/model { Problem }
+import ../tests/support/networks { hidden_fault, lawn, three_different_coins, yes_no }
+import ../tests/support/numbers { Numbers }
 import ./network { Network }
 import ./variable { Variable }
 
@@ -115,7 +117,7 @@ test "after a dead end, other choices are kept unless their parents changed" {
 
 test "a search that's soon over isn't cut short to look ahead in a large knot" {
   var problem = Problem { variables: [] }
-  problem.add_tangle(dial_count: each(7, 8))
+  add_tangle(edit problem, dial_count: each(7, 8))
   problem.variables += hidden_fault().variables
   problem.observed += hidden_fault().observed
   scenario = problem.scenario()

@@ -3,8 +3,9 @@
 import causes {
   ChainOptions, GroupTooLarge, Network, Sample, Scenario, UnknownName, Variable, gibbs,
 }
-import ./model { Problem }
-import ./networks { Numbers, faults, yes_no }
+import ./support/model { Problem }
+import ./support/networks { faults, yes_no }
+import ./support/numbers { Numbers }
 
 fn hundred_faults() -> Problem {
   var problem = Problem { variables: [] }

@@ -3,8 +3,9 @@
 import random { Rng }
 
 import causes { Case, ChainOptions, Sample, forward, gibbs }
-import ./model { Problem, has_all }
-import ./networks { yes_no }
+import ./support/builders { add_tangle }
+import ./support/model { Problem }
+import ./support/networks { yes_no }
 
 // A machine works out the parity of two bits, and then again with a part that's wrong if it has a
 // fault. Whether the two answers agree shows the fault, but neither table does by itself.
@@ -36,7 +37,7 @@ fn Problem.add_flood(edit self, name: Str, chance: F64) {
 
 // Each test is tried within README.md's limit, and also beyond it, where the search is on its own.
 fn short_chain(take problem: Problem, seed: Int) -> Sample {
-  if each(false, true) { problem.add_tangle() }
+  if each(false, true) { add_tangle(edit problem) }
   var rng = random.new(seed)
   gibbs(problem.scenario(), 1, () => rng.float(), ChainOptions { burn_in: 0 }).0
 }
@@ -130,7 +131,7 @@ test "a chain starts in a network of many small parts, however rare its evidence
 
   rng.shuffle(edit problem.variables)
 
-  expect problem.is_possible(short_chain(problem, seed).cases[0])
+  expect problem.is_possible(problem.world_of(short_chain(problem, seed).cases[0]))
 }
 
 test "a chain starts from common evidence, however many rare causes it has to leave out" (
@@ -147,7 +148,7 @@ test "a chain starts from common evidence, however many rare causes it has to le
 
   rng.shuffle(edit problem.variables)
 
-  expect problem.is_possible(short_chain(problem, seed).cases[0])
+  expect problem.is_possible(problem.world_of(short_chain(problem, seed).cases[0]))
 }
 
 test "a chain isn't trapped in a rare cause that no evidence bears on" (seed: u32) {

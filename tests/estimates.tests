@@ -1,6 +1,9 @@
 import causes { Estimate, Network, Scenario, UnknownName, Variable, forward, weighted }
 import random
-import ./networks { Numbers, lawn }
+
+import ./support/model
+import ./support/networks { lawn }
+import ./support/numbers { Numbers }
 
 test "an estimate is the share of the weight that agrees with it" {
   var numbers = Numbers { left: [0.4, 0.5, 0.5, 0.6, 0.5, 0.5] }

@@ -6,8 +6,9 @@
 import random { Rng }
 
 import causes { Case, ChainOptions, NoCaseFound, Variable, forward, gibbs, weighted }
-import ./model { Problem, World, borrowed, random_problem, state_in }
-import ./networks { Numbers }
+import ./support/builders { add_clues, make_rare, random_groups, random_problem }
+import ./support/model { Problem, World, borrowed, state_in }
+import ./support/numbers { Numbers }
 
 const count = 10
 
@@ -25,7 +26,7 @@ fn steer(edit numbers: Numbers, edit rng: Rng, chances: [F64]) -> Size {
 
 fn rare_problem(edit rng: Rng) -> Problem {
   var problem = random_problem(edit rng, has_zeros: rng.chance(0.3))
-  problem.make_rare(edit rng)
+  make_rare(edit problem, edit rng)
   problem
 }
 
@@ -145,7 +146,7 @@ test "a sweep draws each group in turn by its joint chances, and then the other 
 ) {
   var rng = random.new(seed)
   var problem = rare_problem(edit rng)
-  problem.add_clues(edit rng)
-  groups = problem.random_groups(edit rng)
+  add_clues(edit problem, edit rng)
+  groups = random_groups(problem, edit rng)
   expect_steered_chain(edit rng, problem, groups)
 }

@@ -1,5 +1,7 @@
 import causes { BadRandomNumber, Network, NoCaseFound, Scenario, UnknownName, Variable, forward }
-import ./networks { Numbers, OutOfNumbers, lawn }
+import ./support/model
+import ./support/networks { lawn }
+import ./support/numbers { Numbers, OutOfNumbers }
 
 test "each variable takes one number, and is drawn from the row that its parents select" {
   var numbers = Numbers { left: [0.6, 0.6, 0.6, 0.6, 0.4, 0.6, 0.6, 0.05] }

@@ -4,8 +4,9 @@ import causes {
   ChainOptions, Conflict, Estimate, ImpossibleValues, Network, NoCaseFound, Scenario, Variable,
   gibbs,
 }
-import ./model { Problem }
-import ./networks { hidden_fault, lawn, many_sensors, three_different_coins, yes_no }
+import ./support/builders { add_tangle }
+import ./support/model
+import ./support/networks { hidden_fault, lawn, many_sensors, three_different_coins, yes_no }
 
 test "a chain finds the textbook's chance of rain, and warns of the lawn's zero" {
   var rng = random.new(1)
@@ -132,7 +133,7 @@ test "three coins that all have to differ are impossible, but beyond the limit a
   var problem = three_different_coins()
   expect gibbs(problem.scenario(), 1, () => 0.6) fails ImpossibleValues {}
 
-  problem.add_tangle()
+  add_tangle(edit problem)
   expect gibbs(problem.scenario(), 1, () => 0.6) fails NoCaseFound { attempts: 1_000 }
 
   few = ChainOptions { start_attempts: 20 }

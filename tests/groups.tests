@@ -3,8 +3,9 @@
 import random
 
 import causes { ChainOptions, Network, Sample, Scenario, TrapWarning, gibbs, trap_warning }
-import ./model { Problem, random_problem }
-import ./networks { alarm, two_faults, yes_no }
+import ./support/builders { add_clues, random_groups, random_problem }
+import ./support/model { Problem }
+import ./support/networks { alarm, two_faults, yes_no }
 
 pub fn chain(
   scenario: Scenario,
@@ -73,21 +74,21 @@ test "a group with hundreds of sensors is still redrawn by the right chances" {
 test "whatever the groups, every case is possible and the warning is the same" (seed: u32) {
   var rng = random.new(seed)
   var problem = random_problem(edit rng, has_zeros: true)
-  problem.add_clues(edit rng)
-  if problem.posterior().is_empty() { return }
+  add_clues(edit problem, edit rng)
+  if problem.possible_worlds().is_empty() { return }
 
   scenario = problem.scenario()
-  options = ChainOptions { burn_in: 0, groups: problem.random_groups(edit rng) }
+  options = ChainOptions { burn_in: 0, groups: random_groups(problem, edit rng) }
   (sample, warning) =
     gibbs(scenario, 20, () => [0.0, 1.0.nextafter(0.0), rng.float()][rng.below(3)], options)
-  expect sample.cases.all(case => problem.chance_of(problem.world_of(case)) > 0.0)
+  expect sample.cases.all(case => problem.is_possible(problem.world_of(case)))
   expect warning == trap_warning(scenario)
 }
 
 test "one group of everything gives independent cases by the exact chances, even with zeros" {
   var rng = random.new(each(0..50))
   var problem = random_problem(edit rng, has_zeros: true)
-  problem.add_clues(edit rng)
+  add_clues(edit problem, edit rng)
   posterior = problem.posterior()
   if posterior.is_empty() { return }
 

@@ -5,8 +5,9 @@ import random { Rng }
 import causes {
   ChainOptions, Conflict, ImpossibleValues, Network, Scenario, UnknownName, Variable, gibbs,
 }
-import ./model { Problem, borrowed, has_all, random_problem }
-import ./networks { customers, lawn, yes_no }
+import ./support/builders { random_problem }
+import ./support/model { Problem, borrowed, has_all }
+import ./support/networks { customers, lawn, yes_no }
 
 fn all_twenty(name: Str) -> List<(Text, Text)> {
   List<(Text, Text)>.filled_by(20, n => ("{name} {n}", "yes"))

@@ -8,7 +8,8 @@ import causes {
   ChainOptions, Estimate, Network, Sample, Scenario, forward, gibbs, suggest_groups, weighted,
 }
 import ./groups { chain, expect_chances }
-import ./networks { customers, two_faults, yes_no }
+import ./support/model
+import ./support/networks { customers, two_faults, yes_no }
 
 const count = 10_000
 

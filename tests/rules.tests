@@ -6,7 +6,8 @@ import causes {
   ChainOptions, ImpossibleValues, NoCaseFound, NoTypicalCase, Sample, forward, gibbs, trap_warning,
   weighted,
 }
-import ./model { Problem, borrowed, has_all, random_problem }
+import ./support/builders { add_clues, add_gate, make_rare, random_problem }
+import ./support/model { Problem, borrowed, has_all }
 
 type Method = forward | weighted | gibbs
 
@@ -18,7 +19,7 @@ fn draw(method: Method, problem: Problem, count: Int, next: fn() -> F64) -> Samp
     :gibbs => {
       options = ChainOptions { burn_in: 0 }
       (chain, _) = gibbs(scenario, count, next, options) catch ImpossibleValues(_) {
-        expect problem.posterior().is_empty()
+        expect problem.possible_worlds().is_empty()
         return none
       }
 
@@ -34,7 +35,7 @@ test "every case has the given values, and is possible" (seed: u32, method: Meth
   // The ends of the range are where a state with no chance would slip in.
   sample = draw(method, problem, 20, () => [0.0, 1.0.nextafter(0.0), rng.float()][rng.below(3)])
     else return
-  expect sample.cases.all(case => problem.chance_of(problem.world_of(case)) > 0.0)
+  expect sample.cases.all(case => problem.is_possible(problem.world_of(case)))
 }
 
 test "the same numbers give the same cases, whatever a forced variable's table says" (
@@ -120,7 +121,7 @@ test "an estimate is its cases' share of the weight, and its size is from 1 to t
 ) {
   var rng = random.new(seed)
   var problem = random_problem(edit rng, has_zeros: rng.chance(0.3))
-  if rng.chance(0.5) { problem.make_rare(edit rng) }
+  if rng.chance(0.5) { make_rare(edit problem, edit rng) }
   sample = draw(method, problem, 30, () => rng.float()) else return
   total = sample.cases.sum(case => case.weight)
 
@@ -144,15 +145,15 @@ test "a typical case has the likeliest states, and is refused just when they're 
 ) {
   var rng = random.new(seed)
   var problem = random_problem(edit rng, has_zeros: rng.chance(0.3))
-  problem.add_gate(edit rng)
-  if rng.chance(0.5) { problem.add_clues(edit rng) }
-  if rng.chance(0.2) { problem.make_rare(edit rng) }
+  add_gate(edit problem, edit rng)
+  if rng.chance(0.5) { add_clues(edit problem, edit rng) }
+  if rng.chance(0.2) { make_rare(edit problem, edit rng) }
 
   // Small samples have the most ties, and the most winners that don't fit together.
   for count in 1..=12 {
     sample = draw(method, problem, count, () => rng.float()) else continue
     likeliest = problem.likeliest_states(sample.cases)
-    if problem.chance_of(likeliest) > 0.0 {
+    if problem.is_possible(likeliest) {
       expect problem.world_of(sample.typical_case()) == likeliest
     } else {
       expect sample.typical_case() fails NoTypicalCase { .. }
@@ -165,7 +166,7 @@ test "a chain's warning names each table in use that has a zero" (seed: u32, has
   var problem = Problem { ..random_problem(edit rng, has_zeros), observed: [] }
 
   // Doing this twice gives chances on both sides of the limit.
-  for _ in 0..rng.below(3) { problem.make_rare(edit rng) }
+  for _ in 0..rng.below(3) { make_rare(edit problem, edit rng) }
   expected = problem.variables
     .filter(variable => variable.table.any(row => row.any(chance => chance < 1e-15)))
     .map(variable => variable.name)
@@ -179,5 +180,6 @@ test "a chain's warning names each table in use that has a zero" (seed: u32, has
 test "a chain finds a start whenever the evidence is possible" (seed: u32) {
   var rng = random.new(seed)
   problem = random_problem(edit rng, has_zeros: true)
-  expect (draw(:gibbs, problem, 1, () => rng.float()) is none) == problem.posterior().is_empty()
+  expect (draw(:gibbs, problem, 1, () => rng.float()) is none)
+    == problem.possible_worlds().is_empty()
 }

@@ -4,8 +4,8 @@
 import random { Rng }
 
 import causes { Case, ChainOptions, ImpossibleValues, Variable, gibbs }
-import ./model { Problem, World, state_in, worlds }
-import ./networks { yes_no }
+import ./support/model { Problem, World, worlds }
+import ./support/networks { yes_no }
 
 // Numbers that never change are no help to a search that relies on luck.
 type Luck = fair | always_lowest | always_middle | always_highest
@@ -61,7 +61,7 @@ test "a small network starts exactly when a listing finds a possible case" (seed
   if problem.possible_worlds().is_empty() {
     expect first_case(problem, edit rng, luck) fails ImpossibleValues {}
   } else {
-    expect problem.is_possible(first_case(problem, edit rng, luck))
+    expect problem.is_possible(problem.world_of(first_case(problem, edit rng, luck)))
   }
 }
 
@@ -104,7 +104,7 @@ test "a network of many joined knots starts from possible evidence" (seed: u32, 
   var rng = random.new(seed)
   var (problem, causes) = many_knots(edit rng)
   problem.add_bystanders(edit rng, causes)
-  expect problem.is_possible(first_case(problem, edit rng, luck))
+  expect problem.is_possible(problem.world_of(first_case(problem, edit rng, luck)))
 }
 
 test "one impossible knot among them is shown to be impossible" (seed: u32, luck: Luck) {

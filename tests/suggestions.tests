@@ -4,8 +4,8 @@ import random { Rng }
 
 import causes { ChainOptions, Network, Scenario, Variable, gibbs, suggest_groups }
 import ./groups { chain, expect_chances }
-import ./model { Problem, state_in }
-import ./networks { alarm, faults, two_faults, yes_no }
+import ./support/model { Problem, state_in }
+import ./support/networks { alarm, faults, two_faults, yes_no }
 
 fn in_order(groups: [List<Text>]) -> List<List<Text>> {
   groups.map(names => names.sorted()).sorted()

@@ -4,7 +4,9 @@ import causes {
   ChainOptions, Network, NoTypicalCase, Sample, Scenario, UnknownName, Variable, forward, gibbs,
   suggest_groups, weighted,
 }
-import ./networks { Numbers, alarm, many_sensors, yes_no }
+import ./support/model
+import ./support/networks { alarm, many_sensors, yes_no }
+import ./support/numbers { Numbers }
 
 // The random numbers that give a fair coin each of its states.
 const no = 0.1

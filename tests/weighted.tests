@@ -1,5 +1,7 @@
 import causes { Network, NoCaseFound, Scenario, Variable, weighted }
-import ./networks { Numbers, lawn, many_sensors, yes_no }
+import ./support/model
+import ./support/networks { lawn, many_sensors, yes_no }
+import ./support/numbers { Numbers }
 
 test "a case is weighted by how likely it makes the evidence" {
   var numbers = Numbers { left: [0.4, 0.5, 0.5, 0.6, 0.5, 0.5] }

@@ -3,8 +3,10 @@
 import random
 
 import causes { Estimate, Network, Sample, Scenario, forward, weighted }
-import ./model { Problem, borrowed, has_all, random_problem }
-import ./networks { Numbers, yes_no }
+import ./support/builders { random_problem }
+import ./support/model { Problem, borrowed, has_all }
+import ./support/networks { yes_no }
+import ./support/numbers { Numbers }
 
 const tripped = [("sensor", "yes")]
 

@@ -1,10 +1,7 @@
-// Random small problems, and their exact answers. The answers come from listing every case by name,
-// and use none of the package's code.
+// A scenario as plain data, and its exact answers. Those come from listing every case by name, and
+// use none of the package's code.
 
-import random { Rng }
-
-import ../causes { Case, Network, Scenario, Tolerance, Variable }
-import ./networks { yes_no }
+import ../../causes { Case, Network, Scenario, Tolerance, Variable }
 
 pub data Problem {
   variables: List<Variable>,
@@ -16,62 +13,8 @@ pub data Problem {
 // The name of each variable's state.
 pub type World = Map<Text, Text>
 
-// Returns up to five variables of up to three states. They and their parents are in random orders.
-pub fn random_problem(edit rng: Rng, has_zeros: Bool) -> Problem {
-  var problem = Problem { variables: [] }
-  for n in 0..rng.between(1, 5) {
-    name = "v{n}"
-    states = List.filled_by([1, 2, 2, 2, 3, 3][rng.below(6)], state => "s{state}")
-    parents = rng.sample(problem.variables, rng.below(4))
-    var row_count = 1
-    for parent in parents { row_count *= parent.states.size }
-
-    match rng.below(6) {
-      0 | 1 => problem.observed.push((name, states[rng.below(states.size)]))
-      2 => problem.forced.push((name, states[rng.below(states.size)]))
-      else => {}
-    }
-
-    table = List.filled_by(row_count, _ => random_row(edit rng, states.size, has_zeros))
-    problem.variables.push(Variable {
-      name,
-      states,
-      parents: parents.map(parent => parent.name),
-      table,
-    })
-  }
-
-  rng.shuffle(edit problem.variables)
-  problem
-}
-
-fn random_row(edit rng: Rng, size: Size, has_zeros: Bool) -> List<F64> {
-  var weights =
-    List.filled_by(size, _ => if has_zeros and rng.chance(0.6) { 0.0 } else { 0.2 + rng.float() })
-  weights[rng.below(size)] += 0.5
-  shares(weights)
-}
-
-// Makes about half of the chances rare, as real faults are, by a factor of up to a trillion.
-pub fn Problem.make_rare(edit self, edit rng: Rng) {
-  for edit variable in @variables {
-    for edit row in variable.table {
-      for edit chance in row {
-        if rng.chance(0.5) { chance *= 10.0.pow(-12.0 * rng.float()) }
-      }
-
-      row = shares(row)
-    }
-  }
-}
-
-fn shares(weights: [F64]) -> List<F64> { weights.map(weight => weight / weights.sum()) }
-
-// Returns the chance of a world once the forced variables are cut off, or 0 if it lacks a given
-// value.
-pub fn Problem.chance_of(self, world: World) -> F64 {
-  if not has_all(world, @observed + @forced) { return 0.0 }
-
+// Returns the chance of a world that has the given values, once the forced variables are cut off.
+fn Problem.chance_of(self, world: World) -> F64 {
   var chance = 1.0
   for variable in @variables {
     if state_in(@forced, variable) is none { chance *= @entry(variable, world) }
@@ -118,52 +61,6 @@ pub fn Problem.members(self, names: [Text]) -> List<Variable> {
   members
 }
 
-// Returns up to three groups, which may be empty, overlap or repeat a name.
-pub fn Problem.random_groups(self, edit rng: Rng) -> List<List<Text>> {
-  List.filled_by(rng.below(4), _ => {
-    List<Text>.filled_by(rng.below(8), _ => @variables[rng.below(@variables.size)].name)
-  })
-}
-
-// Gives most variables an observed child, since otherwise few groups would have two members.
-pub fn Problem.add_clues(edit self, edit rng: Rng) {
-  for parent in copy @variables {
-    if rng.chance(0.3) { continue }
-    name = "{parent.name} clue"
-    table = parent.states.map(_ => random_row(edit rng, 2, has_zeros: false))
-    @variables.push(Variable { name, states: ["no", "yes"], parents: [parent.name], table })
-    @observed.push((name, "yes"))
-  }
-}
-
-// Adds a variable whose state its parents decide, since otherwise the likeliest states would seldom
-// be impossible together.
-pub fn Problem.add_gate(edit self, edit rng: Rng, name: Str = "gate", observed_chance: F64 = 0.3) {
-  parents = rng.sample(@variables, 3)
-  rows: List<List<F64>> = [[1.0, 0.0], [0.0, 1.0]]
-  @variables.push(Variable {
-    name,
-    states: ["no", "yes"],
-    parents: parents.map(parent => parent.name),
-    table: worlds(parents).map(_ => rows[rng.below(2)]),
-  })
-
-  if rng.chance(observed_chance) { @observed.push((name, "yes")) }
-}
-
-// Adds a knot of dials with ten states each. Eight are enough to put the problem beyond README.md's
-// limit. Its evidence is certain, so it adds no dead ends.
-pub fn Problem.add_tangle(edit self, dial_count: Size = 8) {
-  states = List.filled_by(10, n => "{n}")
-  for a in 0..dial_count {
-    @variables.push(Variable { name: "dial {a}", states, table: [List.filled(10, 0.1)] })
-    for b in 0..a {
-      @variables.push(yes_no("tie {a} {b}", ["dial {a}", "dial {b}"], List.filled(100, 1.0)))
-      @observed.push(("tie {a} {b}", "yes"))
-    }
-  }
-}
-
 // Whether a variable is free, and no observed one can be reached from it by going from parent to
 // child without entering a forced one.
 pub fn Problem.is_loose(self, variable: Variable) -> Bool {
@@ -186,8 +83,7 @@ pub fn state_in(values: [(Text, Text)], variable: Variable) -> Text? {
 
 // Returns the worlds that can happen, each with its chance given the evidence.
 pub fn Problem.posterior(self) -> List<(World, F64)> {
-  possible =
-    worlds(@variables).map(world => (world, @chance_of(world))).filter(entry => entry.1 > 0.0)
+  possible = @possible_worlds().map(world => (world, @chance_of(world)))
   total = possible.sum(entry => entry.1)
   possible.map(((world, chance)) => (world, chance / total))
 }
@@ -199,11 +95,11 @@ pub fn Problem.possible_worlds(self) -> List<World> {
     none => variable
   })
 
-  worlds(narrowed).filter(world => @allows(world))
+  worlds(narrowed).filter(world => @is_possible(world))
 }
 
 // A whole world's chance may be too small for a float, so this looks at each table by itself.
-pub fn Problem.allows(self, world: World) -> Bool {
+pub fn Problem.is_possible(self, world: World) -> Bool {
   has_all(world, @observed + @forced) and @variables.all(variable => {
     state_in(@forced, variable) is not none or @entry(variable, world) > 0.0
   })
@@ -245,6 +141,8 @@ pub fn worlds(variables: [Variable]) -> List<World> {
   found
 }
 
+pub fn shares(weights: [F64]) -> List<F64> { weights.map(weight => weight / weights.sum()) }
+
 // The rest converts between the model's types and the package's.
 
 pub fn Problem.scenario(self) -> Scenario {
@@ -257,10 +155,14 @@ pub fn Problem.world_of(self, case: Case) -> World {
   world
 }
 
-pub fn Problem.is_possible(self, case: Case) -> Bool { @allows(@world_of(case)) }
-
 pub fn borrowed(values: [(Text, Text)]) -> List<(Str, Str)> {
   var pairs = List<(Str, Str)>()
+  for (name, state) in values { pairs.push((name, state)) }
+  pairs
+}
+
+pub fn owned(values: [(Str, Str)]) -> List<(Text, Text)> {
+  var pairs = List<(Text, Text)>()
   for (name, state) in values { pairs.push((name, state)) }
   pairs
 }

@@ -1,7 +1,7 @@
-// Networks and random numbers that several tests use.
+// Networks that several tests use.
 
-import ../causes { Variable }
-import ./model { Problem }
+import ../../causes { Variable }
+import ./model { Problem, owned }
 
 // Returns a variable that's "no" or "yes", from the chance of "yes" in each row.
 pub fn yes_no(name: Str, parents: List<Text>, chances: [F64]) -> Variable {
@@ -19,12 +19,6 @@ pub fn lawn(observed: [(Str, Str)] = [], forced: [(Str, Str)] = []) -> Problem {
   ]
 
   Problem { variables, observed: owned(observed), forced: owned(forced) }
-}
-
-fn owned(values: [(Str, Str)]) -> List<(Text, Text)> {
-  var pairs = List<(Text, Text)>()
-  for (name, state) in values { pairs.push((name, state)) }
-  pairs
 }
 
 // A fault has 2,001 sensors, of which 1,001 say "yes". The chance of that is far too small for a
@@ -93,14 +87,4 @@ pub fn three_different_coins() -> Problem {
   ]
 
   Problem { variables, observed: [("ab", "yes"), ("bc", "yes"), ("ca", "yes")] }
-}
-
-pub data OutOfNumbers {}
-
-// Random numbers that a test has chosen.
-pub data Numbers { left: List<F64> }
-
-pub fn Numbers.next(edit self) -> F64 {
-  if @left.is_empty() { fail OutOfNumbers {} }
-  @left.remove(0)
 }

@@ -1,0 +1,110 @@
+// Makes random problems, and adds parts to any problem.
+
+import random { Rng }
+
+import ../../causes { Variable }
+import ./model { Problem, shares, worlds }
+import ./networks { yes_no }
+
+// Returns up to five variables of up to three states. They and their parents are in random orders.
+pub fn random_problem(edit rng: Rng, has_zeros: Bool) -> Problem {
+  var problem = Problem { variables: [] }
+  for n in 0..rng.between(1, 5) {
+    name = "v{n}"
+    states = List.filled_by([1, 2, 2, 2, 3, 3][rng.below(6)], state => "s{state}")
+    parents = rng.sample(problem.variables, rng.below(4))
+    var row_count = 1
+    for parent in parents { row_count *= parent.states.size }
+
+    match rng.below(6) {
+      0 | 1 => problem.observed.push((name, states[rng.below(states.size)]))
+      2 => problem.forced.push((name, states[rng.below(states.size)]))
+      else => {}
+    }
+
+    table = List.filled_by(row_count, _ => random_row(edit rng, states.size, has_zeros))
+    problem.variables.push(Variable {
+      name,
+      states,
+      parents: parents.map(parent => parent.name),
+      table,
+    })
+  }
+
+  rng.shuffle(edit problem.variables)
+  problem
+}
+
+fn random_row(edit rng: Rng, size: Size, has_zeros: Bool) -> List<F64> {
+  var weights =
+    List.filled_by(size, _ => if has_zeros and rng.chance(0.6) { 0.0 } else { 0.2 + rng.float() })
+  weights[rng.below(size)] += 0.5
+  shares(weights)
+}
+
+// Makes about half of the chances rare, as real faults are, by a factor of up to a trillion.
+pub fn make_rare(edit problem: Problem, edit rng: Rng) {
+  for edit variable in problem.variables {
+    for edit row in variable.table {
+      for edit chance in row {
+        if rng.chance(0.5) { chance *= 10.0.pow(-12.0 * rng.float()) }
+      }
+
+      row = shares(row)
+    }
+  }
+}
+
+// Returns up to three groups, which may be empty, overlap or repeat a name.
+pub fn random_groups(problem: Problem, edit rng: Rng) -> List<List<Text>> {
+  List.filled_by(rng.below(4), _ => {
+    List<Text>.filled_by(
+      rng.below(8),
+      _ => problem.variables[rng.below(problem.variables.size)].name,
+    )
+  })
+}
+
+// Gives most variables an observed child, since otherwise few groups would have two members.
+pub fn add_clues(edit problem: Problem, edit rng: Rng) {
+  for parent in copy problem.variables {
+    if rng.chance(0.3) { continue }
+    name = "{parent.name} clue"
+    table = parent.states.map(_ => random_row(edit rng, 2, has_zeros: false))
+    problem.variables.push(Variable { name, states: ["no", "yes"], parents: [parent.name], table })
+    problem.observed.push((name, "yes"))
+  }
+}
+
+// Adds a variable whose state its parents decide, since otherwise the likeliest states would seldom
+// be impossible together.
+pub fn add_gate(
+  edit problem: Problem,
+  edit rng: Rng,
+  name: Str = "gate",
+  observed_chance: F64 = 0.3,
+) {
+  parents = rng.sample(problem.variables, 3)
+  rows: List<List<F64>> = [[1.0, 0.0], [0.0, 1.0]]
+  problem.variables.push(Variable {
+    name,
+    states: ["no", "yes"],
+    parents: parents.map(parent => parent.name),
+    table: worlds(parents).map(_ => rows[rng.below(2)]),
+  })
+
+  if rng.chance(observed_chance) { problem.observed.push((name, "yes")) }
+}
+
+// Adds a knot of dials with ten states each. Eight are enough to put the problem beyond README.md's
+// limit. Its evidence is certain, so it adds no dead ends.
+pub fn add_tangle(edit problem: Problem, dial_count: Size = 8) {
+  states = List.filled_by(10, n => "{n}")
+  for a in 0..dial_count {
+    problem.variables.push(Variable { name: "dial {a}", states, table: [List.filled(10, 0.1)] })
+    for b in 0..a {
+      problem.variables.push(yes_no("tie {a} {b}", ["dial {a}", "dial {b}"], List.filled(100, 1.0)))
+      problem.observed.push(("tie {a} {b}", "yes"))
+    }
+  }
+}
