@@ -1,8 +1,7 @@
 import random
 
 import ../tests/support/model { Problem }
-import ../tests/support/networks { yes_no }
-import ./variable { Variable }
+import ../tests/support/variables { uniform, yes_no }
 
 // Observes a variable with a zero in its table, which links two variables that have `sizes` states.
 fn Problem.link(edit self, a: Int, b: Int, sizes: [Size]) {
@@ -13,13 +12,7 @@ fn Problem.link(edit self, a: Int, b: Int, sizes: [Size]) {
 }
 
 fn unlinked(sizes: [Size]) -> Problem {
-  variables = List.filled_by(sizes.size, n => Variable {
-    name: "{n}",
-    states: List.filled_by(sizes[n], state => "{state}"),
-    table: [List.filled(sizes[n], 1.0 / F64(sizes[n]))],
-  })
-
-  Problem { variables }
+  Problem { variables: List.filled_by(sizes.size, n => uniform("{n}", sizes[n])) }
 }
 
 fn fully_linked(sizes: [Size]) -> Scenario {

@@ -2,8 +2,9 @@ import random as generator
 
 import ../tests/support/builders { add_gate, random_problem }
 import ../tests/support/model { Problem, state_in }
-import ../tests/support/networks { three_different_coins, yes_no }
+import ../tests/support/networks { three_different_coins }
 import ../tests/support/numbers { Numbers }
+import ../tests/support/variables { yes_no }
 import ./clusters { find_clusters }
 
 fn draw_from<E>(scenario: Scenario, random: fn() -> F64 fails E) -> List<Size>? {

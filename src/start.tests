@@ -2,8 +2,9 @@ import random as generator
 
 import ../tests/support/builders { add_tangle }
 import ../tests/support/model { Problem }
-import ../tests/support/networks { hidden_fault, lawn, three_different_coins, yes_no }
+import ../tests/support/networks { hidden_fault, lawn, three_different_coins }
 import ../tests/support/numbers { Numbers }
+import ../tests/support/variables { yes_no }
 import ./network { Network }
 import ./variable { Variable }
 

@@ -4,13 +4,11 @@
 import random
 
 import causes { ChainOptions, Network, Sample, Scenario, Variable, gibbs, suggest_groups }
+import ../tests/support/stopwatch { timed }
+import ../tests/support/variables { yes_no }
 
 const copy_count = 5_000
 const max_ratio = 5
-
-fn yes_no(name: Str, parents: List<Text>, chances: [F64]) -> Variable {
-  Variable { name, states: ["no", "yes"], parents, table: chances.map(yes => [1.0 - yes, yes]) }
-}
 
 // In each copy, either of two rare faults explains four symptoms. A common cause of every f puts
 // one variable in thousands of groups.
@@ -33,14 +31,6 @@ fn rival_faults(has_common_cause: Bool) -> Scenario {
   Scenario(Network(variables), observed)
 }
 
-fn timed<T, E>(label: Str, work: fn() -> T fails E) -> (T, Duration) {
-  began = Clock.monotonic()
-  answer = work()
-  taken = Clock.monotonic() - began
-  Console.print("{label} took {taken}")
-  (answer, taken)
-}
-
 fn draw(scenario: Scenario, groups: List<List<Text>>) -> Sample {
   var rng = random.new(1)
   gibbs(scenario, 100, () => rng.float(), ChainOptions { burn_in: 100, groups }).0
@@ -49,16 +39,18 @@ fn draw(scenario: Scenario, groups: List<List<Text>>) -> Sample {
 type Miss = wrong_group_count | slow_suggestions | slow_chain | stuck_fault
 
 fn check_suggestions(has_common_cause: Bool, group_count: Int) {
-  (scenario, building) = timed("building", () => rival_faults(has_common_cause))
-  (groups, suggesting) = timed("suggesting", () => suggest_groups(scenario))
+  (scenario, building) = timed(() => rival_faults(has_common_cause))
+  (groups, suggesting) = timed(() => suggest_groups(scenario))
+  Console.print("building took {building}, and suggesting took {suggesting}")
   if groups.size != group_count { fail Miss.wrong_group_count }
   if suggesting > building * max_ratio { fail Miss.slow_suggestions }
 }
 
 fn check_chain() {
   scenario = rival_faults(has_common_cause: false)
-  (_, without) = timed("a chain without groups", () => draw(scenario, []))
-  (sample, grouped) = timed("a chain with groups", () => draw(scenario, suggest_groups(scenario)))
+  (_, without) = timed(() => draw(scenario, []))
+  (sample, grouped) = timed(() => draw(scenario, suggest_groups(scenario)))
+  Console.print("a chain took {without} without groups, and {grouped} with them")
   if grouped > without * max_ratio { fail Miss.slow_chain }
   for n in 0..copy_count {
     if not 0.0 < sample.estimate("f {n}", "yes").chance < 1.0 { fail Miss.stuck_fault }

@@ -4,6 +4,8 @@
 import random
 
 import causes { Case, ChainOptions, ImpossibleValues, Network, Scenario, Variable, gibbs }
+import ../tests/support/stopwatch { timed }
+import ../tests/support/variables { numbered, uniform, yes_no }
 
 const time_limit = 5s
 
@@ -13,9 +15,8 @@ type Miss = wrong_answer | too_slow
 fn check<E>(label: Str, scenario: Scenario, is_right: fn(Case?) -> Bool fails E) {
   var slowest = 0s
   for seed in 1..=20 {
-    began = Clock.monotonic()
-    case = first_case(scenario, seed)
-    slowest = max(slowest, Clock.monotonic() - began)
+    (case, taken) = timed(() => first_case(scenario, seed))
+    slowest = max(slowest, taken)
     if slowest >= time_limit { fail Miss.too_slow }
     if not is_right(case) { fail Miss.wrong_answer }
   }
@@ -34,20 +35,7 @@ fn first_case(scenario: Scenario, seed: Int) -> Case? {
   sample.cases[0]
 }
 
-// The states of every variable here are numbers, with 0 for no and 1 for yes.
-fn numbered(name: Str, parents: List<Text>, table: List<List<F64>>) -> Variable {
-  Variable { name, states: List.filled_by(table[0].size, n => "{n}"), parents, table }
-}
-
 fn number(case: Case, name: Str) -> Int { case.state(name).to_int() else panic("it's a number") }
-
-fn uniform(name: Str, count: Size) -> Variable {
-  numbered(name, [], [List.filled(count, 1.0 / F64(count))])
-}
-
-fn yes_no(name: Str, parents: List<Text>, chances: [F64]) -> Variable {
-  numbered(name, parents, chances.map(yes => [1.0 - yes, yes]))
-}
 
 // Returns a table in which each row is certain of the state that `state_in` gives for it.
 fn exactly(row_count: Size, state_count: Size, state_in: fn(Int) -> Int) -> List<List<F64>> {
@@ -81,8 +69,8 @@ fn check_machines(count: Size, chance_by_month: [F64]) {
   check("{count} machines", Scenario(Network(variables), observed), found => {
     case = found else return false
     for n in 0..count {
-      if number(case, "fault {n}") != 1 { return false }
-      if number(case, "a {n}") + number(case, "b {n}") != 1 { return false }
+      if case.state("fault {n}") != "yes" { return false }
+      if case.state("a {n}") == case.state("b {n}") { return false }
     }
 
     chance_by_month[number(case, "month")] > 0.0

@@ -1,10 +1,11 @@
 // Checks that what a program keeps from many scenarios of one network doesn't hold copies of the
 // network's tables.
 
-import random { Rng }
+import random
 import unix { Process }
 
 import causes { ChainOptions, Network, Scenario, Variable, forward, gibbs, weighted }
+import ../tests/support/variables { levels, random_network }
 
 const megabyte = 1_000_000
 
@@ -23,22 +24,6 @@ fn keep<T: Owned, E>(label: Str, count: Size, limit: Int, make: fn(Int) -> T fai
   Console.print("{kept.size} of {count} {label}: {peak_memory() / megabyte} MB")
   if peak_memory() >= limit { fail Miss.too_much_memory }
   kept
-}
-
-const levels: List<Text> = ["low", "middle", "high"]
-
-// Each variable has three earlier ones as its parents, where there are that many.
-fn random_network(edit rng: Rng, variable_count: Size) -> Network {
-  names = List.filled_by(variable_count, n => "v{n}")
-  Network(List.filled_by(names.size, n => {
-    parents = rng.sample(names[..n], 3)
-    table = List.filled_by(levels.size.pow(parents.size), _ => {
-      weights = levels.map(_ => 0.05 + rng.float())
-      weights.map(weight => weight / weights.sum())
-    })
-
-    Variable { name: names[n], states: levels, parents, table }
-  }))
 }
 
 fn scenario_for(network: Network, report: Int) -> Scenario {

@@ -4,6 +4,7 @@
 import random
 
 import causes { ChainOptions, Network, Scenario, Variable, gibbs }
+import ../tests/support/stopwatch { timed }
 
 const level_count = 200
 const day_count = 365
@@ -37,13 +38,9 @@ fn daily_levels(motion: Motion) -> List<Variable> {
 
 fn starts_quickly(motion: Motion, observed: [(Str, Str)]) -> Bool {
   variables = daily_levels(motion)
-  began = Clock.monotonic()
-  scenario = Scenario(Network(variables), observed)
-  built = Clock.monotonic()
-
+  (scenario, building) = timed(() => Scenario(Network(variables), observed))
   var rng = random.new(1)
-  _ = gibbs(scenario, 1, () => rng.float(), ChainOptions { burn_in: 0 })
-  (building, starting) = (built - began, Clock.monotonic() - built)
+  (_, starting) = timed(() => gibbs(scenario, 1, () => rng.float(), ChainOptions { burn_in: 0 }))
   Console.print("{motion}, given {observed}: built in {building}, and started in {starting}")
   starting <= building * max_ratio
 }

@@ -4,6 +4,7 @@
 import random
 
 import causes { Network, Scenario, Variable, forward }
+import ../tests/support/stopwatch { timed }
 
 const state_count = 10_000
 const case_count = 100_000
@@ -19,13 +20,10 @@ fn main() {
   var rng = random.new(1)
   sample = forward(Scenario(network), case_count, () => rng.float())
 
-  began = Clock.monotonic()
-  typical = sample.typical_case()
-  found = Clock.monotonic()
-  estimate = sample.estimate("product", last)
-  estimated = Clock.monotonic()
-  Console.print("{typical} took {found - began}, and {estimate} took {estimated - found}")
+  (typical, summing_up) = timed(() => sample.typical_case())
+  (estimate, estimating) = timed(() => sample.estimate("product", last))
+  Console.print("{typical} took {summing_up}, and {estimate} took {estimating}")
 
   if typical.state("product") != last { fail Miss.wrong_product }
-  if found - began > (estimated - found) * max_ratio { fail Miss.slow_typical_case }
+  if summing_up > estimating * max_ratio { fail Miss.slow_typical_case }
 }

@@ -4,8 +4,9 @@ import causes {
   ChainOptions, GroupTooLarge, Network, Sample, Scenario, UnknownName, Variable, gibbs,
 }
 import ./support/model { Problem }
-import ./support/networks { faults, yes_no }
+import ./support/networks { faults }
 import ./support/numbers { Numbers }
+import ./support/variables { uniform, yes_no }
 
 fn hundred_faults() -> Problem {
   var problem = Problem { variables: [] }
@@ -68,9 +69,8 @@ test "the first bad group decides" {
 
 test "one combination too many is refused, unless the group has a single member" {
   size = 65_537
-  states = List.filled_by(size, n => "{n}")
   network = Network([
-    Variable { name: "dial", states, table: [List.filled(size, 1.0 / F64(size))] },
+    uniform("dial", size),
     Variable { name: "power", states: ["on"], table: [[1.0]] },
     yes_no("hum", ["dial", "power"], List.filled(size, 0.5)),
   ])

@@ -5,7 +5,7 @@ import random { Rng }
 import causes { Case, ChainOptions, Sample, forward, gibbs }
 import ./support/builders { add_tangle }
 import ./support/model { Problem }
-import ./support/networks { yes_no }
+import ./support/variables { yes_no }
 
 // A machine works out the parity of two bits, and then again with a part that's wrong if it has a
 // fault. Whether the two answers agree shows the fault, but neither table does by itself.

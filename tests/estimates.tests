@@ -1,7 +1,6 @@
 import causes { Estimate, Network, Scenario, UnknownName, Variable, forward, weighted }
 import random
 
-import ./support/model
 import ./support/networks { lawn }
 import ./support/numbers { Numbers }
 

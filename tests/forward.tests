@@ -1,5 +1,4 @@
 import causes { BadRandomNumber, Network, NoCaseFound, Scenario, UnknownName, Variable, forward }
-import ./support/model
 import ./support/networks { lawn }
 import ./support/numbers { Numbers, OutOfNumbers }
 

@@ -5,8 +5,8 @@ import causes {
   gibbs,
 }
 import ./support/builders { add_tangle }
-import ./support/model
-import ./support/networks { hidden_fault, lawn, many_sensors, three_different_coins, yes_no }
+import ./support/networks { hidden_fault, lawn, many_sensors, three_different_coins }
+import ./support/variables { yes_no }
 
 test "a chain finds the textbook's chance of rain, and warns of the lawn's zero" {
   var rng = random.new(1)

@@ -5,7 +5,8 @@ import random
 import causes { ChainOptions, Network, Sample, Scenario, TrapWarning, gibbs, trap_warning }
 import ./support/builders { add_clues, random_groups, random_problem }
 import ./support/model { Problem }
-import ./support/networks { alarm, two_faults, yes_no }
+import ./support/networks { alarm, two_faults }
+import ./support/variables { yes_no }
 
 pub fn chain(
   scenario: Scenario,

@@ -7,7 +7,8 @@ import causes {
 }
 import ./support/builders { random_problem }
 import ./support/model { Problem, borrowed, has_all }
-import ./support/networks { customers, lawn, yes_no }
+import ./support/networks { customers, lawn }
+import ./support/variables { yes_no }
 
 fn all_twenty(name: Str) -> List<(Text, Text)> {
   List<(Text, Text)>.filled_by(20, n => ("{name} {n}", "yes"))

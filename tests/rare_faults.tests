@@ -8,8 +8,8 @@ import causes {
   ChainOptions, Estimate, Network, Sample, Scenario, forward, gibbs, suggest_groups, weighted,
 }
 import ./groups { chain, expect_chances }
-import ./support/model
-import ./support/networks { customers, two_faults, yes_no }
+import ./support/networks { customers, two_faults }
+import ./support/variables { yes_no }
 
 const count = 10_000
 

@@ -5,7 +5,7 @@ import random { Rng }
 
 import causes { Case, ChainOptions, ImpossibleValues, Variable, gibbs }
 import ./support/model { Problem, World, worlds }
-import ./support/networks { yes_no }
+import ./support/variables { yes_no }
 
 // Numbers that never change are no help to a search that relies on luck.
 type Luck = fair | always_lowest | always_middle | always_highest

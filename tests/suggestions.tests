@@ -5,7 +5,8 @@ import random { Rng }
 import causes { ChainOptions, Network, Scenario, Variable, gibbs, suggest_groups }
 import ./groups { chain, expect_chances }
 import ./support/model { Problem, state_in }
-import ./support/networks { alarm, faults, two_faults, yes_no }
+import ./support/networks { alarm, faults, two_faults }
+import ./support/variables { yes_no }
 
 fn in_order(groups: [List<Text>]) -> List<List<Text>> {
   groups.map(names => names.sorted()).sorted()

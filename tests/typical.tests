@@ -4,9 +4,9 @@ import causes {
   ChainOptions, Network, NoTypicalCase, Sample, Scenario, UnknownName, Variable, forward, gibbs,
   suggest_groups, weighted,
 }
-import ./support/model
-import ./support/networks { alarm, many_sensors, yes_no }
+import ./support/networks { alarm, many_sensors }
 import ./support/numbers { Numbers }
+import ./support/variables { uniform, yes_no }
 
 // The random numbers that give a fair coin each of its states.
 const no = 0.1
@@ -187,9 +187,7 @@ test "a lead of a trillionth is a tie, and one of two millionths isn't" {
 // sensor its own chance. Returns the index of the typical state.
 fn typical_cause(edit rng: Rng, sensor_chances: [F64], counts: [Int]) -> Int? {
   size = counts.size
-  states = List.filled_by(size, n => "{n}")
-  cause = Variable { name: "cause", states, table: [List.filled(size, 1.0 / F64(size))] }
-  network = Network([cause, yes_no("sensor", ["cause"], sensor_chances)])
+  network = Network([uniform("cause", size), yes_no("sensor", ["cause"], sensor_chances)])
   var numbers = Numbers { left: [] }
   for n, count in counts { numbers.left.grow_by(count, (F64(n) + 0.5) / F64(size)) }
   rng.shuffle(edit numbers.left)

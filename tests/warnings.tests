@@ -3,7 +3,7 @@
 import random
 
 import causes { Network, Scenario, Variable, gibbs, trap_warning }
-import ./support/networks { yes_no }
+import ./support/variables { yes_no }
 
 const lit = [("lamp", "yes")]
 

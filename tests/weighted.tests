@@ -1,7 +1,7 @@
 import causes { Network, NoCaseFound, Scenario, Variable, weighted }
-import ./support/model
-import ./support/networks { lawn, many_sensors, yes_no }
+import ./support/networks { lawn, many_sensors }
 import ./support/numbers { Numbers }
+import ./support/variables { yes_no }
 
 test "a case is weighted by how likely it makes the evidence" {
   var numbers = Numbers { left: [0.4, 0.5, 0.5, 0.6, 0.5, 0.5] }

@@ -5,8 +5,8 @@ import random
 import causes { Estimate, Network, Sample, Scenario, forward, weighted }
 import ./support/builders { random_problem }
 import ./support/model { Problem, borrowed, has_all }
-import ./support/networks { yes_no }
 import ./support/numbers { Numbers }
+import ./support/variables { yes_no }
 
 const tripped = [("sensor", "yes")]
 

@@ -4,7 +4,7 @@ import random { Rng }
 
 import ../../causes { Variable }
 import ./model { Problem, shares, worlds }
-import ./networks { yes_no }
+import ./variables { uniform, yes_no }
 
 // Returns up to five variables of up to three states. They and their parents are in random orders.
 pub fn random_problem(edit rng: Rng, has_zeros: Bool) -> Problem {
@@ -99,9 +99,8 @@ pub fn add_gate(
 // Adds a knot of dials with ten states each. Eight are enough to put the problem beyond README.md's
 // limit. Its evidence is certain, so it adds no dead ends.
 pub fn add_tangle(edit problem: Problem, dial_count: Size = 8) {
-  states = List.filled_by(10, n => "{n}")
   for a in 0..dial_count {
-    problem.variables.push(Variable { name: "dial {a}", states, table: [List.filled(10, 0.1)] })
+    problem.variables.push(uniform("dial {a}", 10))
     for b in 0..a {
       problem.variables.push(yes_no("tie {a} {b}", ["dial {a}", "dial {b}"], List.filled(100, 1.0)))
       problem.observed.push(("tie {a} {b}", "yes"))

@@ -2,11 +2,7 @@
 
 import ../../causes { Variable }
 import ./model { Problem, owned }
-
-// Returns a variable that's "no" or "yes", from the chance of "yes" in each row.
-pub fn yes_no(name: Str, parents: List<Text>, chances: [F64]) -> Variable {
-  Variable { name, states: ["no", "yes"], parents, table: chances.map(yes => [1.0 - yes, yes]) }
-}
+import ./variables { yes_no }
 
 // The lawn from Russell and Norvig's textbook. Its one zero is that grass doesn't get wet by
 // itself.
