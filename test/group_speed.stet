@@ -1,9 +1,8 @@
 // Checks that suggesting and redrawing groups stays quick in a network of thousands of rival
 // faults. Each time is compared with another, which keeps the machine's speed out of it.
 
-import random
-
-import causes { ChainOptions, Network, Sample, Scenario, Variable, gibbs, suggest_groups }
+import causes { ChainOptions, Network, Sample, Scenario, Variable, suggest_groups }
+import ../tests/support/chains { chain }
 import ../tests/support/stopwatch { timed }
 import ../tests/support/variables { yes_no }
 
@@ -32,8 +31,7 @@ fn rival_faults(has_common_cause: Bool) -> Scenario {
 }
 
 fn draw(scenario: Scenario, groups: List<List<Text>>) -> Sample {
-  var rng = random.new(1)
-  gibbs(scenario, 100, () => rng.float(), ChainOptions { burn_in: 100, groups }).0
+  chain(scenario, 1, ChainOptions { burn_in: 100, groups }, count: 100).0
 }
 
 type Miss = wrong_group_count | slow_suggestions | slow_chain | stuck_fault

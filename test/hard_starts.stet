@@ -1,9 +1,8 @@
 // Checks that a chain starts promptly, or promptly says that it can't, where no single table shows
 // what the evidence needs.
 
-import random
-
-import causes { Case, ChainOptions, ImpossibleValues, Network, Scenario, Variable, gibbs }
+import causes { Case, ImpossibleValues, Network, Scenario, Variable }
+import ../tests/support/chains { first_case }
 import ../tests/support/stopwatch { timed }
 import ../tests/support/variables { numbered, uniform, yes_no }
 
@@ -15,24 +14,13 @@ type Miss = wrong_answer | too_slow
 fn check<E>(label: Str, scenario: Scenario, is_right: fn(Case?) -> Bool fails E) {
   var slowest = 0s
   for seed in 1..=20 {
-    (case, taken) = timed(() => first_case(scenario, seed))
+    (case, taken) = timed(() => some(first_case(scenario, seed)) catch ImpossibleValues(_) { none })
     slowest = max(slowest, taken)
     if slowest >= time_limit { fail Miss.too_slow }
     if not is_right(case) { fail Miss.wrong_answer }
   }
 
   Console.print("{label}: at most {slowest}")
-}
-
-fn first_case(scenario: Scenario, seed: Int) -> Case? {
-  var rng = random.new(seed)
-  (sample, _) = gibbs(scenario, 1, () => rng.float(), ChainOptions {
-    burn_in: 0,
-  }) catch ImpossibleValues(_) {
-    return none
-  }
-
-  sample.cases[0]
 }
 
 fn number(case: Case, name: Str) -> Int { case.state(name).to_int() else panic("it's a number") }

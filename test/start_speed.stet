@@ -1,9 +1,8 @@
 // Checks that the search for a chain's start doesn't take much longer than building the network,
 // which reads each chance once. Comparing the two keeps the machine's speed out of it.
 
-import random
-
-import causes { ChainOptions, Network, Scenario, Variable, gibbs }
+import causes { Network, Scenario, Variable }
+import ../tests/support/chains { first_case }
 import ../tests/support/stopwatch { timed }
 
 const level_count = 200
@@ -39,8 +38,7 @@ fn daily_levels(motion: Motion) -> List<Variable> {
 fn starts_quickly(motion: Motion, observed: [(Str, Str)]) -> Bool {
   variables = daily_levels(motion)
   (scenario, building) = timed(() => Scenario(Network(variables), observed))
-  var rng = random.new(1)
-  (_, starting) = timed(() => gibbs(scenario, 1, () => rng.float(), ChainOptions { burn_in: 0 }))
+  (_, starting) = timed(() => first_case(scenario, seed: 1))
   Console.print("{motion}, given {observed}: built in {building}, and started in {starting}")
   starting <= building * max_ratio
 }

@@ -2,8 +2,9 @@
 
 import random { Rng }
 
-import causes { Case, ChainOptions, Sample, forward, gibbs }
-import ./support/builders { add_tangle }
+import causes { Scenario, forward }
+import ./support/builders { add_tangle, shuffled }
+import ./support/chains { first_case }
 import ./support/model { Problem }
 import ./support/variables { yes_no }
 
@@ -36,10 +37,9 @@ fn Problem.add_flood(edit self, name: Str, chance: F64) {
 }
 
 // Each test is tried within README.md's limit, and also beyond it, where the search is on its own.
-fn short_chain(take problem: Problem, seed: Int) -> Sample {
+fn within_and_beyond(take problem: Problem) -> Scenario {
   if each(false, true) { add_tangle(edit problem) }
-  var rng = random.new(seed)
-  gibbs(problem.scenario(), 1, () => rng.float(), ChainOptions { burn_in: 0 }).0
+  problem.scenario()
 }
 
 test "a chain starts from evidence that a third of all cases have" {
@@ -48,7 +48,7 @@ test "a chain starts from evidence that a third of all cases have" {
   for n in 0..19 { problem.add_machine("new {n}", 0.001, is_faulty: false) }
 
   expect forward(problem.scenario(), 1_000, () => rng.float()).cases.size > 300
-  expect short_chain(problem, each(0..10)).cases[0].state("old fault") == "no"
+  expect first_case(within_and_beyond(problem), each(0..10)).state("old fault") == "no"
 }
 
 test "a chain starts from common evidence that rules out a long list of rare causes" {
@@ -64,14 +64,14 @@ test "a chain starts from common evidence that rules out a long list of rare cau
   fault_index = problem.variables.size
   problem.add_machine("pump", 0.0, is_faulty: false)
   problem.variables[fault_index] = yes_no("pump fault", ["40 or before"], [0.0, 1.0])
-  expect short_chain(problem, each(0..10)).cases[0].state("pump fault") == "no"
+  expect first_case(within_and_beyond(problem), each(0..10)).state("pump fault") == "no"
 }
 
 test "a chain starts when twenty machines each have a rare fault" {
   var problem = Problem { variables: [] }
   for n in 0..20 { problem.add_machine("{n}", 0.001, is_faulty: true) }
 
-  case = short_chain(problem, each(0..10)).cases[0]
+  case = first_case(within_and_beyond(problem), each(0..10))
   for n in 0..20 { expect case.state("{n} fault") == "yes" }
 }
 
@@ -80,7 +80,7 @@ test "a machine's fault doesn't trap a chain in a flood that has nothing to do w
   problem.add_flood("flood", 1e-6)
   problem.add_machine("pump", 0.001, is_faulty: true)
 
-  expect short_chain(problem, each(0..10)).estimate("flood", "yes").chance == 0.0
+  expect first_case(within_and_beyond(problem), each(0..10)).state("flood") == "no"
 }
 
 // The rest tries random networks of many parts, whose evidence is read off a case that's known to
@@ -129,9 +129,8 @@ test "a chain starts in a network of many small parts, however rare its evidence
     problem.add_part(edit rng, "part {n}", any_chances, is_typical: false)
   }
 
-  rng.shuffle(edit problem.variables)
-
-  expect problem.is_possible(problem.world_of(short_chain(problem, seed).cases[0]))
+  case = first_case(within_and_beyond(shuffled(problem, edit rng)), seed)
+  expect problem.is_possible(problem.world_of(case))
 }
 
 test "a chain starts from common evidence, however many rare causes it has to leave out" (
@@ -146,9 +145,8 @@ test "a chain starts from common evidence, however many rare causes it has to le
     problem.add_part(edit rng, "part {n}", [1e-9], is_typical: true, common)
   }
 
-  rng.shuffle(edit problem.variables)
-
-  expect problem.is_possible(problem.world_of(short_chain(problem, seed).cases[0]))
+  case = first_case(within_and_beyond(shuffled(problem, edit rng)), seed)
+  expect problem.is_possible(problem.world_of(case))
 }
 
 test "a chain isn't trapped in a rare cause that no evidence bears on" (seed: u32) {
@@ -160,7 +158,6 @@ test "a chain isn't trapped in a rare cause that no evidence bears on" (seed: u3
   floods = List.filled_by(10, n => "flood {n}")
   for flood in floods { problem.add_flood(flood, 1e-12) }
 
-  rng.shuffle(edit problem.variables)
-  case = short_chain(problem, seed).cases[0]
+  case = first_case(within_and_beyond(shuffled(problem, edit rng)), seed)
   expect floods.all(flood => case.state(flood) == "no")
 }

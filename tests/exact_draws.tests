@@ -5,7 +5,7 @@
 
 import random { Rng }
 
-import causes { Case, ChainOptions, NoCaseFound, Variable, forward, gibbs, weighted }
+import causes { ChainOptions, NoCaseFound, Variable, forward, gibbs, weighted }
 import ./support/builders { add_clues, make_rare, random_groups, random_problem }
 import ./support/model { Problem, World, borrowed, state_in }
 import ./support/numbers { Numbers }

@@ -1,11 +1,12 @@
 import causes { BadRandomNumber, Network, NoCaseFound, Scenario, UnknownName, Variable, forward }
 import ./support/networks { lawn }
 import ./support/numbers { Numbers, OutOfNumbers }
+import ./support/samples { printed }
 
 test "each variable takes one number, and is drawn from the row that its parents select" {
   var numbers = Numbers { left: [0.6, 0.6, 0.6, 0.6, 0.4, 0.6, 0.6, 0.05] }
   sample = forward(lawn().scenario(), 2, () => numbers.next())
-  expect sample.cases.map(case => "{case}")
+  expect printed(sample)
     == ["cloudy=yes, sprinkler=no, rain=yes, wet=yes", "cloudy=no, sprinkler=yes, rain=no, wet=no"]
 
   expect sample.cases[1].state("sprinkler") == "yes"
@@ -17,13 +18,13 @@ test "a row that was rounded is scaled, so that no state gets all of the differe
   coin = Variable { name: "coin", states: ["heads", "tails"], table: [[half, half]] }
   var numbers = Numbers { left: [0.499, 0.501] }
   sample = forward(Scenario(Network([coin], tolerance: 0.2)), 2, () => numbers.next())
-  expect sample.cases.map(case => "{case}") == ["coin=heads", "coin=tails"]
+  expect printed(sample) == ["coin=heads", "coin=tails"]
 }
 
 test "a draw is dropped as soon as it disagrees with the evidence" {
   var numbers = Numbers { left: [0.4, 0.6, 0.6, 0.6, 0.6] }
   sample = forward(lawn(observed: [("cloudy", "yes")]).scenario(), 2, () => numbers.next())
-  expect sample.cases.map(case => "{case}") == ["cloudy=yes, sprinkler=no, rain=yes, wet=yes"]
+  expect printed(sample) == ["cloudy=yes, sprinkler=no, rain=yes, wet=yes"]
 }
 
 test "a variable can be forced into a state that its table rules out" {

@@ -5,7 +5,9 @@ import causes {
   gibbs,
 }
 import ./support/builders { add_tangle }
+import ./support/chains { chain }
 import ./support/networks { hidden_fault, lawn, many_sensors, three_different_coins }
+import ./support/samples { printed }
 import ./support/variables { yes_no }
 
 test "a chain finds the textbook's chance of rain, and warns of the lawn's zero" {
@@ -92,23 +94,18 @@ test "a variable with thousands of children is still redrawn by the right chance
   expect sample.estimate("fault", "yes").chance.is_near(0.8, 0.05)
 }
 
-fn printed_chain(scenario: Scenario, count: Int, options: ChainOptions) -> List<Text> {
-  var rng = random.new(1)
-  (sample, _) = gibbs(scenario, count, () => rng.float(), options)
-  sample.cases.map(case => "{case}")
-}
-
 test "burn-in and thinning leave out sweeps of the same chain" {
   scenario = each(lawn().scenario(), lawn(observed: [("wet", "yes")]).scenario())
-  every_sweep = printed_chain(scenario, 65, ChainOptions { burn_in: 0 })
-  thinned = printed_chain(scenario, 20, ChainOptions { burn_in: 5, sweeps_per_case: 3 })
-  expect thinned == List.filled_by(20, index => every_sweep[7 + 3 * index])
+  every_sweep = printed(chain(scenario, 1, ChainOptions { burn_in: 0 }, count: 65).0)
+  (thinned, _) = chain(scenario, 1, ChainOptions { burn_in: 5, sweeps_per_case: 3 }, count: 20)
+  expect printed(thinned) == List.filled_by(20, index => every_sweep[7 + 3 * index])
 }
 
 test "a chain is free to leave its start" {
   scenario = each(lawn().scenario(), lawn(observed: [("wet", "yes")]).scenario())
-  cases = printed_chain(scenario, 100, ChainOptions { burn_in: 0, start: [("cloudy", "yes")] })
-  expect cases.any(case => case.starts_with("cloudy=no"))
+  options = ChainOptions { burn_in: 0, start: [("cloudy", "yes")] }
+  (sample, _) = chain(scenario, 1, options, count: 100)
+  expect sample.cases.any(case => case.state("cloudy") == "no")
 }
 
 test "a start has to agree with the evidence and the tables" {

@@ -2,48 +2,35 @@
 
 import random
 
-import causes { ChainOptions, Network, Sample, Scenario, TrapWarning, gibbs, trap_warning }
+import causes { ChainOptions, Network, Scenario, gibbs, trap_warning }
 import ./support/builders { add_clues, random_groups, random_problem }
+import ./support/chains { chain }
 import ./support/model { Problem }
 import ./support/networks { alarm, two_faults }
+import ./support/samples { expect_chances, printed }
 import ./support/variables { yes_no }
-
-pub fn chain(
-  scenario: Scenario,
-  seed: Int,
-  groups: List<List<Text>>,
-  start: List<(Str, Str)> = [],
-) -> (Sample, TrapWarning?) {
-  var rng = random.new(seed)
-  gibbs(scenario, 10_000, () => rng.float(), ChainOptions { groups, start })
-}
-
-pub fn expect_chances(sample: Sample, exact: [(Str, F64)]) {
-  for (name, chance) in exact {
-    expect sample.estimate(name, "yes").chance.is_near(chance, 0.03)
-  }
-}
 
 test "a group moves freely between two rare faults, even if it starts from one" {
   start: List<(Str, Str)> = if each(false, true) { [("f", "yes")] } else { [] }
-  (sample, warning) = chain(two_faults().scenario(), each(0..10), [["f", "g"]], start)
+  (sample, warning) =
+    chain(two_faults().scenario(), each(0..10), ChainOptions { groups: [["f", "g"]], start })
   expect_chances(sample, [("f", 0.5), ("outage", 0.45)])
   expect sample.estimate("f", "yes").effective_size > 5_000.0
   expect warning is none
 }
 
-fn printed_cases(groups: List<List<Text>>) -> List<Text> {
-  (sample, _) = chain(two_faults().scenario(), 1, groups)
-  sample.cases.map(case => "{case}")
-}
-
 test "names that are repeated, loose or observed make no difference to a group" {
-  expect printed_cases([["f", "g", "f", "outage", "heat"]]) == printed_cases([["f", "g"]])
+  scenario = two_faults().scenario()
+  (padded, _) = chain(scenario, 1, ChainOptions { groups: [["f", "g", "f", "outage", "heat"]] })
+  (plain, _) = chain(scenario, 1, ChainOptions { groups: [["f", "g"]] })
+  expect printed(padded) == printed(plain)
 }
 
 test "a group with fewer than two members is ignored" {
-  expect printed_cases([[], ["f", "outage"]]) == printed_cases([])
-  expect printed_cases([["g", "g"]]) == printed_cases([])
+  scenario = two_faults().scenario()
+  options =
+    each(ChainOptions { groups: [[], ["f", "outage"]] }, ChainOptions { groups: [["g", "g"]] })
+  expect printed(chain(scenario, 1, options).0) == printed(chain(scenario, 1).0)
 }
 
 test "overlapping groups pass the blame for an alarm among three faults" {
@@ -56,7 +43,7 @@ test "overlapping groups pass the blame for an alarm among three faults" {
   ])
 
   scenario = Scenario(network, observed: [("alarm", "yes")])
-  (sample, _) = chain(scenario, each(0..10), [["f", "g"], ["g", "h"]])
+  (sample, _) = chain(scenario, each(0..10), ChainOptions { groups: [["f", "g"], ["g", "h"]] })
   expect_chances(sample, [("f", 0.125), ("g", 0.25), ("h", 0.625)])
   expect sample.cases.all(case => case.state("light") == case.state("g"))
 }
@@ -68,7 +55,7 @@ test "a group with hundreds of sensors is still redrawn by the right chances" {
     problem.observed.push(("sensor {n}", "yes"))
   }
 
-  (sample, _) = chain(problem.scenario(), each(0..10), [["a", "b"]])
+  (sample, _) = chain(problem.scenario(), each(0..10), ChainOptions { groups: [["a", "b"]] })
   expect_chances(sample, [("a", 1.0 / 17.0), ("b", 16.0 / 17.0)])
 }
 

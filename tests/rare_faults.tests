@@ -7,8 +7,9 @@ import random
 import causes {
   ChainOptions, Estimate, Network, Sample, Scenario, forward, gibbs, suggest_groups, weighted,
 }
-import ./groups { chain, expect_chances }
+import ./support/chains { chain }
 import ./support/networks { customers, two_faults }
+import ./support/samples { expect_chances }
 import ./support/variables { yes_no }
 
 const count = 10_000
@@ -140,7 +141,8 @@ test "whole cases aren't held in place by many effects" {
 }
 
 test "the suggested groups free a chain from one of two rare faults" {
-  (sample, _) = chain(rival_faults(), each(0..10), suggest_groups(rival_faults()))
+  (sample, _) =
+    chain(rival_faults(), each(0..10), ChainOptions { groups: suggest_groups(rival_faults()) })
   expect_chances(sample, [("f", 0.5), ("outage", 0.45)])
 }
 
@@ -148,7 +150,7 @@ test "they don't free a common cause from its many effects" {
   scenario = habits_with_clues()
   var misleading = 0
   for seed in 0..10 {
-    (sample, warning) = chain(scenario, seed, suggest_groups(scenario))
+    (sample, warning) = chain(scenario, seed, ChainOptions { groups: suggest_groups(scenario) })
     expect warning is none
     habit = sample.estimate("habit 0", "yes")
     if (habit.chance - habit_chance).abs() > 0.38 and habit.effective_size > 7_000.0 {
@@ -171,10 +173,12 @@ test "they don't trade one cause for two that share no table, but a group of all
   scenario = Scenario(network, observed: [("heat", "yes"), ("noise", "yes")])
   var misleading = 0
   for seed in 0..10 {
-    (sample, warning) = chain(scenario, seed, suggest_groups(scenario))
+    (sample, warning) = chain(scenario, seed, ChainOptions { groups: suggest_groups(scenario) })
     expect warning is none
     if sample.estimate("surge", "yes").effective_size == 1.0 { misleading += 1 }
-    expect_chances(chain(scenario, seed, [["surge", "f", "g"]]).0, [("surge", 0.5)])
+
+    (freed, _) = chain(scenario, seed, ChainOptions { groups: [["surge", "f", "g"]] })
+    expect_chances(freed, [("surge", 0.5)])
   }
 
   expect misleading > 5
@@ -189,7 +193,9 @@ test "they don't get past two exact copies in a row, but a group of all three do
   ])
 
   scenario = Scenario(network, observed: [("bell", "yes")])
-  (sample, warning) = chain(scenario, 1, suggest_groups(scenario))
+  (sample, warning) = chain(scenario, 1, ChainOptions { groups: suggest_groups(scenario) })
   expect sample.estimate("coin", "yes").effective_size == 1.0 and warning is not none
-  expect_chances(chain(scenario, 1, [["coin", "echo", "second echo"]]).0, [("coin", 0.5)])
+
+  (freed, _) = chain(scenario, 1, ChainOptions { groups: [["coin", "echo", "second echo"]] })
+  expect_chances(freed, [("coin", 0.5)])
 }

@@ -3,29 +3,11 @@
 
 import random { Rng }
 
-import causes { Case, ChainOptions, ImpossibleValues, Variable, gibbs }
+import causes { ImpossibleValues, Variable }
+import ./support/builders { shuffled }
+import ./support/chains { Luck, first_case }
 import ./support/model { Problem, World, worlds }
 import ./support/variables { yes_no }
-
-// Numbers that never change are no help to a search that relies on luck.
-type Luck = fair | always_lowest | always_middle | always_highest
-
-fn first_case(take problem: Problem, edit rng: Rng, luck: Luck) -> Case {
-  rng.shuffle(edit problem.variables)
-  (sample, _) = gibbs(
-    problem.scenario(),
-    1,
-    () => match luck {
-      :fair => rng.float()
-      :always_lowest => 0.0
-      :always_middle => 0.5
-      :always_highest => 1.0.nextafter(0.0)
-    },
-    ChainOptions { burn_in: 0 },
-  )
-
-  sample.cases[0]
-}
 
 // Adds a variable of up to three states, of which all but one are rare.
 fn Problem.add_cause(edit self, edit rng: Rng) -> Variable {
@@ -58,10 +40,11 @@ test "a small network starts exactly when a listing finds a possible case" (seed
   }
 
   if rng.chance(0.3) { problem.forced.push(try problem.observed.pop()) }
+  scenario = shuffled(problem, edit rng).scenario()
   if problem.possible_worlds().is_empty() {
-    expect first_case(problem, edit rng, luck) fails ImpossibleValues {}
+    expect first_case(scenario, seed, luck) fails ImpossibleValues {}
   } else {
-    expect problem.is_possible(problem.world_of(first_case(problem, edit rng, luck)))
+    expect problem.is_possible(problem.world_of(first_case(scenario, seed, luck)))
   }
 }
 
@@ -104,7 +87,8 @@ test "a network of many joined knots starts from possible evidence" (seed: u32, 
   var rng = random.new(seed)
   var (problem, causes) = many_knots(edit rng)
   problem.add_bystanders(edit rng, causes)
-  expect problem.is_possible(problem.world_of(first_case(problem, edit rng, luck)))
+  scenario = shuffled(problem, edit rng).scenario()
+  expect problem.is_possible(problem.world_of(first_case(scenario, seed, luck)))
 }
 
 test "one impossible knot among them is shown to be impossible" (seed: u32, luck: Luck) {
@@ -121,5 +105,6 @@ test "one impossible knot among them is shown to be impossible" (seed: u32, luck
     problem.add_check(pair, world => pair.count(one => world.get(one.name) == one.states[0]) == 1)
   }
 
-  expect first_case(problem, edit rng, luck) fails ImpossibleValues {}
+  scenario = shuffled(problem, edit rng).scenario()
+  expect first_case(scenario, seed, luck) fails ImpossibleValues {}
 }

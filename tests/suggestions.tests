@@ -3,9 +3,10 @@
 import random { Rng }
 
 import causes { ChainOptions, Network, Scenario, Variable, gibbs, suggest_groups }
-import ./groups { chain, expect_chances }
+import ./support/chains { chain }
 import ./support/model { Problem, state_in }
 import ./support/networks { alarm, faults, two_faults }
+import ./support/samples { expect_chances }
 import ./support/variables { yes_no }
 
 fn in_order(groups: [List<Text>]) -> List<List<Text>> {
@@ -43,7 +44,7 @@ test "the suggested groups get a chain past a logic gate, which still gives the 
     ["bronchitis", "either"],
   ])
 
-  (sample, warning) = chain(scenario, each(0..10), groups)
+  (sample, warning) = chain(scenario, each(0..10), ChainOptions { groups })
   expect_chances(sample, [("tuberculosis", 0.114), ("cancer", 0.621), ("bronchitis", 0.682)])
   expect (try warning).variables == ["either"]
 }
@@ -53,7 +54,7 @@ test "forcing the gate leaves it and its loose causes out of the groups" {
   expect in_order(suggest_groups(problem.scenario())) == [["bronchitis", "smoking"]]
 
   all_eight = problem.variables.map(variable => variable.name)
-  (sample, warning) = chain(problem.scenario(), each(0..10), [all_eight])
+  (sample, warning) = chain(problem.scenario(), each(0..10), ChainOptions { groups: [all_eight] })
   expect_chances(sample, [("tuberculosis", 0.010), ("cancer", 0.057), ("bronchitis", 0.513)])
   expect warning is none
 }
@@ -67,7 +68,7 @@ test "nine faults behind one alarm are suggested in pairs, and share the blame" 
   groups = suggest_groups(scenario)
   expect groups.size == 36 and in_order(groups) == pairs_of(faults(9))
 
-  (sample, _) = chain(scenario, each(0..10), groups)
+  (sample, _) = chain(scenario, each(0..10), ChainOptions { groups })
   for name in faults(9) { expect_chances(sample, [(name, 1.0 / 9.0)]) }
 }
 
@@ -76,7 +77,7 @@ test "once one of them is ruled out, the other eight are one group" {
   groups = suggest_groups(scenario)
   expect in_order(groups) == [faults(8)]
 
-  (sample, _) = chain(scenario, each(0..10), groups)
+  (sample, _) = chain(scenario, each(0..10), ChainOptions { groups })
   for name in faults(8) { expect_chances(sample, [(name, 1.0 / 8.0)]) }
 }
 

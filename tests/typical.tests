@@ -6,6 +6,7 @@ import causes {
 }
 import ./support/networks { alarm, many_sensors }
 import ./support/numbers { Numbers }
+import ./support/samples { printed }
 import ./support/variables { uniform, yes_no }
 
 // The random numbers that give a fair coin each of its states.
@@ -86,8 +87,7 @@ test "it needn't have been drawn, and asking for it changes nothing" {
   var numbers = Numbers { left: [yes, yes, no, yes, no, yes, no, yes, yes] }
   sample = forward(Scenario(coins), 3, () => numbers.next())
   for _ in 0..2 { expect "{sample.typical_case()}" == "a=yes, b=yes, c=yes" }
-  expect sample.cases.map(case => "{case}")
-    == ["a=yes, b=yes, c=no", "a=yes, b=no, c=yes", "a=no, b=yes, c=yes"]
+  expect printed(sample) == ["a=yes, b=yes, c=no", "a=yes, b=no, c=yes", "a=no, b=yes, c=yes"]
   expect sample.estimate("a", "yes").chance == 2.0 / 3.0
 }
 

@@ -2,7 +2,7 @@
 
 import random { Rng }
 
-import ../../causes { Variable }
+import causes { Variable }
 import ./model { Problem, shares, worlds }
 import ./variables { uniform, yes_no }
 
@@ -106,4 +106,10 @@ pub fn add_tangle(edit problem: Problem, dial_count: Size = 8) {
       problem.observed.push(("tie {a} {b}", "yes"))
     }
   }
+}
+
+// Returns the problem with its variables listed in a random order.
+pub fn shuffled(take problem: Problem, edit rng: Rng) -> Problem {
+  rng.shuffle(edit problem.variables)
+  problem
 }

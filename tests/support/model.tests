@@ -1,7 +1,7 @@
 // A scenario as plain data, and its exact answers. Those come from listing every case by name, and
 // use none of the package's code.
 
-import ../../causes { Case, Network, Scenario, Tolerance, Variable }
+import causes { Case, Network, Scenario, Tolerance, Variable }
 
 pub data Problem {
   variables: List<Variable>,

@@ -1,6 +1,6 @@
 // Networks that several tests use.
 
-import ../../causes { Variable }
+import causes { Variable }
 import ./model { Problem, owned }
 import ./variables { yes_no }
 
