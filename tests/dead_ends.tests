@@ -2,10 +2,10 @@
 
 import random { Rng }
 
-import causes { Scenario, forward }
-import ./support/builders { add_tangle, shuffled }
+import causes { Scenario, Variable, forward }
+import ./support/builders { add_cause, add_check, add_tangle, shuffled }
 import ./support/chains { first_case }
-import ./support/model { Problem }
+import ./support/model { Problem, World }
 import ./support/variables { yes_no }
 
 // A machine works out the parity of two bits, and then again with a part that's wrong if it has a
@@ -86,48 +86,40 @@ test "a machine's fault doesn't trap a chain in a flood that has nothing to do w
 // The rest tries random networks of many parts, whose evidence is read off a case that's known to
 // be possible.
 
-data Cause { name: Text, is_present: Bool }
-
-// In the known case, a cause is present by its own chance if `is_typical`, and otherwise half of
-// the time.
-fn Problem.add_cause(edit self, edit rng: Rng, name: Str, chance: F64, is_typical: Bool) -> Cause {
-  @variables.push(yes_no(name, [], [chance]))
-  Cause { name, is_present: rng.chance(if is_typical { chance } else { 0.5 }) }
-}
-
-// Observes whether an odd number of the causes are present. That rules out none of their states
-// until all but one are chosen, so several such checks make dead ends.
-fn Problem.add_check(edit self, name: Str, causes: [Cause]) {
-  chances = List.filled_by(2.pow(causes.size), row => F64(u64(row).count_ones() % 2))
-  @variables.push(yes_no(name, causes.map(cause => cause.name), chances))
-  @observed.push((name, ["no", "yes"][causes.count(cause => cause.is_present) % 2]))
-}
-
-// Adds four causes, and three checks on some of those and the `common` ones.
+// Adds four causes, and three checks of whether an odd number are present among some of those and
+// the `common` ones. A check rules out none of its causes' states until all but one are chosen, so
+// several make dead ends. In the known case, a common cause is absent, and any other is present by
+// its own chance if `is_typical`, and otherwise half of the time.
 fn Problem.add_part(
   edit self,
   edit rng: Rng,
-  name: Str,
   chances: [F64],
   is_typical: Bool,
-  common: [Cause] = [],
+  common: [Variable] = [],
 ) {
-  causes = List.filled_by(4, n => {
-    @add_cause(edit rng, "{name} cause {n}", chances[rng.below(chances.size)], is_typical)
-  })
-
-  for n in 0..3 {
-    @add_check("{name} check {n}", rng.sample(causes + common, rng.between(3, 4)))
+  var causes = List<Variable>(), known: World = Map()
+  for _ in 0..4 {
+    chance = chances[rng.below(chances.size)]
+    cause = add_cause(edit self, [1.0 - chance, chance])
+    if rng.chance(if is_typical { chance } else { 0.5 }) { known[cause.name] = "s1" }
+    causes.push(cause)
   }
+
+  for _ in 0..3 {
+    checked = rng.sample(causes + common, rng.between(3, 4))
+    add_check(edit self, checked, world => is_odd(checked, world), answer: is_odd(checked, known))
+  }
+}
+
+fn is_odd(causes: [Variable], world: World) -> Bool {
+  causes.count(cause => world.get(cause.name) == "s1") % 2 == 1
 }
 
 const any_chances = [1e-9, 0.001, 0.5, 0.999]
 
 test "a chain starts in a network of many small parts, however rare its evidence" (seed: u32) {
   var rng = random.new(seed), problem = Problem { variables: [] }
-  for n in 0..40 {
-    problem.add_part(edit rng, "part {n}", any_chances, is_typical: false)
-  }
+  for _ in 0..40 { problem.add_part(edit rng, any_chances, is_typical: false) }
 
   case = first_case(within_and_beyond(shuffled(problem, edit rng)), seed)
   expect problem.is_possible(problem.world_of(case))
@@ -137,13 +129,11 @@ test "a chain starts from common evidence, however many rare causes it has to le
   seed: u32,
 ) {
   var rng = random.new(seed), problem = Problem { variables: [] }
-  common = [problem.add_cause(edit rng, "power cut", 1e-9, is_typical: true)]
+  common = [add_cause(edit problem, [1.0 - 1e-9, 1e-9])]
 
   // Only this part's three checks are in doubt, so about an eighth of all cases have the evidence.
-  problem.add_part(edit rng, "even", [0.5], is_typical: true, common)
-  for n in 0..40 {
-    problem.add_part(edit rng, "part {n}", [1e-9], is_typical: true, common)
-  }
+  problem.add_part(edit rng, [0.5], is_typical: true, common)
+  for _ in 0..40 { problem.add_part(edit rng, [1e-9], is_typical: true, common) }
 
   case = first_case(within_and_beyond(shuffled(problem, edit rng)), seed)
   expect problem.is_possible(problem.world_of(case))
@@ -151,9 +141,7 @@ test "a chain starts from common evidence, however many rare causes it has to le
 
 test "a chain isn't trapped in a rare cause that no evidence bears on" (seed: u32) {
   var rng = random.new(seed), problem = Problem { variables: [] }
-  for n in 0..3 {
-    problem.add_part(edit rng, "part {n}", any_chances, is_typical: false)
-  }
+  for _ in 0..3 { problem.add_part(edit rng, any_chances, is_typical: false) }
 
   floods = List.filled_by(10, n => "flood {n}")
   for flood in floods { problem.add_flood(flood, 1e-12) }

@@ -4,35 +4,23 @@
 import random { Rng }
 
 import causes { ImpossibleValues, Variable }
-import ./support/builders { shuffled }
+import ./support/builders { add_cause, add_check, shuffled }
 import ./support/chains { Luck, first_case }
-import ./support/model { Problem, World, worlds }
+import ./support/model { Problem, worlds }
 import ./support/variables { yes_no }
 
-// Adds a variable of up to three states, of which all but one are rare.
-fn Problem.add_cause(edit self, edit rng: Rng) -> Variable {
-  size = [1, 2, 2, 2, 3, 3][rng.below(6)]
-  var row = List.filled(size, 1e-9)
-  row[rng.below(size)] = 1.0
-  states = List.filled_by(size, state => "s{state}")
-  cause = Variable { name: "cause {@variables.size}", states, table: [row] }
-  @variables.push(cause)
-  cause
-}
-
-// Observes a variable that rules out the combinations of these parents' states that aren't allowed.
-fn Problem.add_check(edit self, parents: [Variable], is_allowed: fn(World) -> Bool) {
-  name = "check {@variables.size}"
-  chances = worlds(parents).map(world => if is_allowed(world) { 1.0 } else { 0.0 })
-  @variables.push(yes_no(name, parents.map(parent => parent.name), chances))
-  @observed.push((name, "yes"))
+// Returns the chances of up to three states, of which all but one are rare.
+fn lopsided_row(edit rng: Rng) -> List<F64> {
+  var row = List.filled([1, 2, 2, 2, 3, 3][rng.below(6)], 1e-9)
+  row[rng.below(row.size)] = 1.0
+  row
 }
 
 test "a small network starts exactly when a listing finds a possible case" (seed: u32, luck: Luck) {
   var rng = random.new(seed), problem = Problem { variables: [] }
-  causes = List.filled_by(5, _ => problem.add_cause(edit rng))
+  causes = List.filled_by(5, _ => add_cause(edit problem, lopsided_row(edit rng)))
   for _ in 0..rng.between(3, 8) {
-    problem.add_check(rng.sample(causes, 3), _ => rng.chance(0.6))
+    add_check(edit problem, rng.sample(causes, 3), _ => rng.chance(0.6))
   }
 
   if rng.chance(0.3) {
@@ -52,12 +40,12 @@ test "a small network starts exactly when a listing finds a possible case" (seed
 // often the same one. Their checks all allow the case in which each cause has its first state.
 fn many_knots(edit rng: Rng) -> (Problem, List<Variable>) {
   var problem = Problem { variables: [] }
-  var causes: List<Variable> = [problem.add_cause(edit rng)]
+  var causes: List<Variable> = [add_cause(edit problem, lopsided_row(edit rng))]
   for _ in 0..25 {
     joint = causes[if rng.chance(0.5) { 0 } else { rng.below(causes.size) }]
-    added = List.filled_by(rng.between(2, 4), _ => problem.add_cause(edit rng))
+    added = List.filled_by(rng.between(2, 4), _ => add_cause(edit problem, lopsided_row(edit rng)))
     for _ in 0..5 {
-      problem.add_check(rng.sample(added + [joint], 3), world => {
+      add_check(edit problem, rng.sample(added + [joint], 3), world => {
         world.all((_, state) => state == "s0") or rng.chance(0.5)
       })
     }
@@ -102,7 +90,9 @@ test "one impossible knot among them is shown to be impossible" (seed: u32, luck
   ring = coins + [causes[rng.below(causes.size)]]
   for n in 0..ring.size {
     pair = [ring[n], ring[(n + 1) % ring.size]]
-    problem.add_check(pair, world => pair.count(one => world.get(one.name) == one.states[0]) == 1)
+    add_check(edit problem, pair, world => {
+      pair.count(one => world.get(one.name) == one.states[0]) == 1
+    })
   }
 
   scenario = shuffled(problem, edit rng).scenario()

@@ -3,7 +3,7 @@
 import random { Rng }
 
 import causes { Variable }
-import ./model { Problem, shares, worlds }
+import ./model { Problem, World, shares, worlds }
 import ./variables { uniform, yes_no }
 
 // Returns up to five variables of up to three states. They and their parents are in random orders.
@@ -94,6 +94,28 @@ pub fn add_gate(
   })
 
   if rng.chance(observed_chance) { problem.observed.push((name, "yes")) }
+}
+
+// Adds a variable with no parents, whose states "s0", "s1" and so on have these chances.
+pub fn add_cause(edit problem: Problem, chances: List<F64>) -> Variable {
+  states = List.filled_by(chances.size, state => "s{state}")
+  cause = Variable { name: "cause {problem.variables.size}", states, table: [chances] }
+  problem.variables.push(cause)
+  cause
+}
+
+// Observes the answer to an exact question about some variables, which rules out every combination
+// of their states that has the other answer.
+pub fn add_check(
+  edit problem: Problem,
+  parents: [Variable],
+  is_yes: fn(World) -> Bool,
+  answer: Bool = true,
+) {
+  name = "check {problem.variables.size}"
+  chances = worlds(parents).map(world => if is_yes(world) { 1.0 } else { 0.0 })
+  problem.variables.push(yes_no(name, parents.map(parent => parent.name), chances))
+  problem.observed.push((name, if answer { "yes" } else { "no" }))
 }
 
 // Adds a knot of dials with ten states each. Eight are enough to put the problem beyond README.md's
