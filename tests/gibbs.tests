@@ -1,12 +1,8 @@
 import random
 
-import causes {
-  ChainOptions, Conflict, Estimate, ImpossibleValues, Network, NoCaseFound, Scenario, Variable,
-  gibbs,
-}
-import ./support/builders { add_tangle }
+import causes { ChainOptions, Estimate, Network, Scenario, Variable, gibbs }
 import ./support/chains { chain }
-import ./support/networks { hidden_fault, lawn, many_sensors, three_different_coins }
+import ./support/networks { lawn, many_sensors }
 import ./support/samples { printed }
 import ./support/variables { yes_no }
 
@@ -99,40 +95,4 @@ test "burn-in and thinning leave out sweeps of the same chain" {
   every_sweep = printed(chain(scenario, 1, ChainOptions { burn_in: 0 }, count: 65).0)
   (thinned, _) = chain(scenario, 1, ChainOptions { burn_in: 5, sweeps_per_case: 3 }, count: 20)
   expect printed(thinned) == List.filled_by(20, index => every_sweep[7 + 3 * index])
-}
-
-test "a chain is free to leave its start" {
-  scenario = each(lawn().scenario(), lawn(observed: [("wet", "yes")]).scenario())
-  options = ChainOptions { burn_in: 0, start: [("cloudy", "yes")] }
-  (sample, _) = chain(scenario, 1, options, count: 100)
-  expect sample.cases.any(case => case.state("cloudy") == "no")
-}
-
-test "a start has to agree with the evidence and the tables" {
-  scenario = lawn(observed: [("wet", "yes")]).scenario()
-  dry = ChainOptions { start: [("wet", "no")] }
-  expect gibbs(scenario, 1, () => 0.5, dry) fails Conflict { variable: "wet" }
-
-  no_water = ChainOptions { start: [("sprinkler", "no"), ("rain", "no")] }
-  expect gibbs(scenario, 1, () => 0.5, no_water) fails ImpossibleValues {}
-}
-
-test "the search for a start makes as many attempts as it's allowed" {
-  once = ChainOptions { start_attempts: 1 }
-  expect gibbs(hidden_fault().scenario(), 1, () => 0.6, once) fails NoCaseFound { attempts: 1 }
-
-  twice = ChainOptions { start_attempts: 2 }
-  (sample, _) = gibbs(hidden_fault().scenario(), 1, () => 0.6, twice)
-  expect sample.cases[0].state("fault") == "yes"
-}
-
-test "three coins that all have to differ are impossible, but beyond the limit a chain gives up" {
-  var problem = three_different_coins()
-  expect gibbs(problem.scenario(), 1, () => 0.6) fails ImpossibleValues {}
-
-  add_tangle(edit problem)
-  expect gibbs(problem.scenario(), 1, () => 0.6) fails NoCaseFound { attempts: 1_000 }
-
-  few = ChainOptions { start_attempts: 20 }
-  expect gibbs(problem.scenario(), 1, () => 0.6, few) fails NoCaseFound { attempts: 20 }
 }

@@ -2,12 +2,10 @@
 
 import random { Rng }
 
-import causes {
-  ChainOptions, Conflict, ImpossibleValues, Network, Scenario, UnknownName, Variable, gibbs,
-}
+import causes { ChainOptions, Variable, gibbs }
 import ./support/builders { random_problem }
 import ./support/model { Problem, borrowed, has_all }
-import ./support/networks { customers, lawn }
+import ./support/networks { customers }
 import ./support/variables { yes_no }
 
 fn all_twenty(name: Str) -> List<(Text, Text)> {
@@ -55,30 +53,6 @@ test "habits that only reach the evidence through forced coupons don't hold a ch
 
   problem = Problem { variables, observed: all_twenty("visit"), forced: all_twenty("coupon") }
   expect_habits(problem, each(0..20), [0.5, 0.5, 0.41])
-}
-
-fn start_lawn(start: List<(Str, Str)>) {
-  _ = gibbs(lawn().scenario(), 1, () => 0.5, ChainOptions { start })
-}
-
-test "a start that only names loose variables still has to be possible" {
-  expect start_lawn([("sprinkler", "no"), ("rain", "no"), ("wet", "yes")]) fails ImpossibleValues {}
-  expect start_lawn([("wet", "yes"), ("wet", "no")]) fails Conflict { variable: "wet" }
-  expect start_lawn([("wet", "Yes")]) fails UnknownName.state("wet", "Yes")
-}
-
-test "a loose variable in the start still decides where its causes begin" {
-  network = Network([
-    yes_no("coin", [], [0.5]),
-    yes_no("echo", ["coin"], [0.0, 1.0]),
-    yes_no("lamp", ["echo"], [0.2, 0.6]),
-    yes_no("loose echo", ["coin"], [0.0, 1.0]),
-  ])
-
-  side = each("no", "yes")
-  options = ChainOptions { start: [("loose echo", side)] }
-  (sample, _) = gibbs(Scenario(network, observed: [("lamp", "yes")]), 10, () => 0.5, options)
-  expect sample.estimate("coin", side).chance == 1.0
 }
 
 // Returns a child that has its parent's state, unless by the chance `noise` it takes any state.

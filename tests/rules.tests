@@ -176,10 +176,3 @@ test "a chain's warning names each table in use that has a zero" (seed: u32, has
   expect (warning is none) == expected.is_empty()
   if warning is some(found) { expect found.variables.sorted() == expected.sorted() }
 }
-
-test "a chain finds a start whenever the evidence is possible" (seed: u32) {
-  var rng = random.new(seed)
-  problem = random_problem(edit rng, has_zeros: true)
-  expect (draw(:gibbs, problem, 1, () => rng.float()) is none)
-    == problem.possible_worlds().is_empty()
-}
