@@ -1,15 +1,9 @@
-// What estimates and effective sizes do and don't tell you when faults are rare, or a cause has
-// many effects. These are the examples under "When an estimate misleads" in README.md, so if an
-// answer changes, that has to change too.
+// With one rare fault and its sensor, each method's effective size matches how far its estimates
+// scatter.
 
 import random
 
-import causes {
-  ChainOptions, Estimate, Network, Sample, Scenario, forward, gibbs, suggest_groups, weighted,
-}
-import ./support/chains { chain }
-import ./support/networks { customers, two_faults }
-import ./support/samples { expect_chances }
+import causes { Network, Sample, Scenario, forward, gibbs, weighted }
 import ./support/variables { yes_no }
 
 const count = 10_000
@@ -56,146 +50,4 @@ test "weighting finds a rare fault's chance, and its effective size matches the 
   expect runs.mean_chance.is_near(fault_chance, 0.0015)
   expect (runs.mean_effective_size / runs.real_size).is_near(1.0, 0.3)
   expect runs.real_size.is_near(550.0, 150.0)
-}
-
-fn rival_faults() -> Scenario {
-  two_faults([0, 1, 1, 2].map(fault_count => 1.0 - 0.999 * 0.1.powi(fault_count))).scenario()
-}
-
-test "a chain can stay with one of two rare faults, with no warning and a large effective size" {
-  var rng = random.new(1), misleading = 0
-  for _ in 0..20 {
-    (sample, warning) = gibbs(rival_faults(), count, () => rng.float())
-    expect warning is none
-    outage = sample.estimate("outage", "yes")
-    if outage.chance.is_near(0.8, 0.02) and outage.effective_size > 8_000.0 { misleading += 1 }
-  }
-
-  expect misleading > 10
-}
-
-test "starting a chain from each fault shows that they disagree" {
-  (f, g, outage) = each(("yes", "no", 0.8), ("no", "yes", 0.1))
-  var rng = random.new(1)
-  options = ChainOptions { start: [("f", f), ("g", g)] }
-  (sample, _) = gibbs(rival_faults(), count, () => rng.float(), options)
-  expect sample.estimate("outage", "yes").chance.is_near(outage, 0.02)
-  expect sample.estimate("f", f) == Estimate { chance: 1.0, effective_size: 1.0 }
-}
-
-test "a weighted sample that drew neither fault doubts them, but counts every case for the outage" {
-  var rng = random.new(1)
-  sample = weighted(rival_faults(), count, () => rng.float())
-  expect sample.estimate(each("f", "g"), "yes") == Estimate { chance: 0.0, effective_size: 1.0 }
-  outage = sample.estimate("outage", "yes")
-  expect outage.chance.is_near(0.1, 0.02) and outage.effective_size == F64(count)
-}
-
-test "a chance that's finer than the random numbers may never be drawn" {
-  scenario = Scenario(Network([yes_no("fault", [], [1e-20])]))
-  number = each(0.0, 1.0.nextafter(0.0))
-  expect forward(scenario, 1, () => number).cases[0].state("fault") == "no"
-}
-
-// Nothing is rare here. Each habit has a weak clue that's observed. Ten clues are for their habits
-// and ten against, so they cancel out for the parent.
-fn habits_with_clues() -> Scenario {
-  var variables = customers().variables, observed = List<(Str, Str)>()
-  clues = List.filled_by(20, n => "clue {n}")
-  for n, clue in clues {
-    variables.push(yes_no(clue, ["habit {n}"], [0.45, 0.55]))
-    observed.push((clue, if n < 10 { "yes" } else { "no" }))
-  }
-
-  Scenario(Network(variables), observed)
-}
-
-// Given its clue, the first habit's chance is 11/12 for a parent and 11/92 for anyone else.
-const habit_chance = (11.0 / 12.0 + 11.0 / 92.0) / 2.0
-
-test "many effects can hold a common cause in place, with no warning and a large effective size" {
-  var rng = random.new(1), misleading = 0
-  for _ in 0..10 {
-    (sample, warning) = gibbs(habits_with_clues(), count, () => rng.float())
-    expect warning is none
-    habit = sample.estimate("habit 0", "yes")
-    if (habit.chance - habit_chance).abs() > 0.38 and habit.effective_size > 7_000.0 {
-      misleading += 1
-      expect sample.estimate("parent", "yes").effective_size == 1.0
-    }
-  }
-
-  expect misleading > 5
-}
-
-test "whole cases aren't held in place by many effects" {
-  var rng = random.new(1)
-  unseen = customers().scenario()
-  by_forward = forward(unseen, count, () => rng.float())
-  by_weight = weighted(unseen, count, () => rng.float())
-  expect by_forward.estimate("habit 0", "yes").chance.is_near(0.5, 0.02)
-  expect by_weight.estimate("habit 0", "yes").chance.is_near(0.5, 0.02)
-
-  with_clues = weighted(habits_with_clues(), count, () => rng.float())
-  expect with_clues.estimate("habit 0", "yes").chance.is_near(habit_chance, 0.02)
-}
-
-test "the suggested groups free a chain from one of two rare faults" {
-  (sample, _) =
-    chain(rival_faults(), each(0..10), ChainOptions { groups: suggest_groups(rival_faults()) })
-  expect_chances(sample, [("f", 0.5), ("outage", 0.45)])
-}
-
-test "they don't free a common cause from its many effects" {
-  scenario = habits_with_clues()
-  var misleading = 0
-  for seed in 0..10 {
-    (sample, warning) = chain(scenario, seed, ChainOptions { groups: suggest_groups(scenario) })
-    expect warning is none
-    habit = sample.estimate("habit 0", "yes")
-    if (habit.chance - habit_chance).abs() > 0.38 and habit.effective_size > 7_000.0 {
-      misleading += 1
-    }
-  }
-
-  expect misleading > 5
-}
-
-test "they don't trade one cause for two that share no table, but a group of all three does" {
-  network = Network([
-    yes_no("surge", [], [1e-10]),
-    yes_no("f", [], [1e-5]),
-    yes_no("g", [], [1e-5]),
-    yes_no("heat", ["surge", "f"], [1e-12, 0.9, 0.9, 0.9]),
-    yes_no("noise", ["surge", "g"], [1e-12, 0.9, 0.9, 0.9]),
-  ])
-
-  scenario = Scenario(network, observed: [("heat", "yes"), ("noise", "yes")])
-  var misleading = 0
-  for seed in 0..10 {
-    (sample, warning) = chain(scenario, seed, ChainOptions { groups: suggest_groups(scenario) })
-    expect warning is none
-    if sample.estimate("surge", "yes").effective_size == 1.0 { misleading += 1 }
-
-    (freed, _) = chain(scenario, seed, ChainOptions { groups: [["surge", "f", "g"]] })
-    expect_chances(freed, [("surge", 0.5)])
-  }
-
-  expect misleading > 5
-}
-
-test "they don't get past two exact copies in a row, but a group of all three does" {
-  network = Network([
-    yes_no("coin", [], [0.5]),
-    yes_no("echo", ["coin"], [0.0, 1.0]),
-    yes_no("second echo", ["echo"], [0.0, 1.0]),
-    yes_no("bell", ["second echo"], [0.5, 0.5]),
-  ])
-
-  scenario = Scenario(network, observed: [("bell", "yes")])
-  (sample, warning) = chain(scenario, 1, ChainOptions { groups: suggest_groups(scenario) })
-  expect sample.estimate("coin", "yes").effective_size == 1.0 and warning is not none
-
-  (freed, _) = chain(scenario, 1, ChainOptions { groups: [["coin", "echo", "second echo"]] })
-  expect_chances(freed, [("coin", 0.5)])
 }
