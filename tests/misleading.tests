@@ -3,9 +3,10 @@
 import random
 
 import causes {
-  ChainOptions, Estimate, Network, Scenario, forward, gibbs, suggest_groups, weighted,
+  ChainOptions, Estimate, Network, Sample, Scenario, forward, gibbs, suggest_groups, weighted,
 }
 import ./support/chains { chain }
+import ./support/model { Problem }
 import ./support/networks { customers, two_faults }
 import ./support/samples { expect_chances }
 import ./support/variables { yes_no }
@@ -43,6 +44,64 @@ test "a weighted sample that drew neither fault doubts them, but counts every ca
   expect sample.estimate(each("f", "g"), "yes") == Estimate { chance: 0.0, effective_size: 1.0 }
   outage = sample.estimate("outage", "yes")
   expect outage.chance.is_near(0.1, 0.02) and outage.effective_size == F64(count)
+}
+
+fn blames_only(sample: Sample, fault: Str) -> Bool {
+  typical = sample.typical_case()
+  ["f", "g"].all(name => (typical.state(name) == "yes") == (name == fault))
+}
+
+test "a typical case can blame the less likely fault, with no warning, unless they're grouped" {
+  var problem = Problem { variables: [yes_no("f", [], [1e-5]), yes_no("g", [], [9e-5])] }
+  for n in 0..4 {
+    problem.variables.push(yes_no("symptom {n}", ["f", "g"], [0.001, 0.9, 0.9, 0.9]))
+    problem.observed.push(("symptom {n}", "yes"))
+  }
+
+  scenario = problem.scenario()
+  var misleading = 0
+  for seed in 1..=20 {
+    (sample, warning) = chain(scenario, seed)
+    expect warning is none
+    if blames_only(sample, "f") { misleading += 1 }
+
+    (freed, _) = chain(scenario, seed, ChainOptions { groups: suggest_groups(scenario) })
+    expect blames_only(freed, "g")
+  }
+
+  expect misleading == 12
+}
+
+// A machine seldom breaks or recovers, and its sensor says that it's broken on days 31 to 60. So on
+// day 45 that has an exact chance of over 0.999999.
+fn broken_for_a_month() -> Scenario {
+  var problem = Problem { variables: [] }
+  for day in 1..=90 {
+    problem.variables.push(
+      if day == 1 {
+        yes_no("day 1", [], [0.0001])
+      } else {
+        yes_no("day {day}", ["day {day - 1}"], [0.0001, 0.9999])
+      }
+    )
+
+    problem.variables.push(yes_no("sensor {day}", ["day {day}"], [0.1, 0.9]))
+    problem.observed.push(("sensor {day}", if 31 <= day <= 60 { "yes" } else { "no" }))
+  }
+
+  problem.scenario()
+}
+
+test "weighting can all but rule out a nearly certain fault, with a large size for that fault" {
+  scenario = broken_for_a_month()
+  var misleading = 0
+  for seed in 1..=20 {
+    var rng = random.new(seed)
+    broken = weighted(scenario, count, () => rng.float()).estimate("day 45", "yes")
+    if broken.chance < 0.01 and broken.effective_size > 9_000.0 { misleading += 1 }
+  }
+
+  expect misleading > 10
 }
 
 test "a chance that's finer than the random numbers may never be drawn" {

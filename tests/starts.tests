@@ -6,7 +6,7 @@ import causes {
   ChainOptions, Conflict, ImpossibleValues, Network, NoCaseFound, Scenario, UnknownName, Variable,
   forward, gibbs,
 }
-import ./support/builders { add_cause, add_check, add_tangle, random_problem, shuffled }
+import ./support/builders { add_cause, add_check, add_dials, add_tangle, random_problem, shuffled }
 import ./support/chains { Luck, chain, first_case }
 import ./support/model { Problem, World, worlds }
 import ./support/networks { hidden_fault, lawn, three_different_coins }
@@ -70,6 +70,38 @@ test "three coins that all have to differ are impossible, but beyond the limit a
 
   few = ChainOptions { start_attempts: 20 }
   expect gibbs(problem.scenario(), 1, () => 0.6, few) fails NoCaseFound { attempts: 20 }
+}
+
+type Links = observed | forced | loose
+
+// Adds eight dials to those coins. A link has the chance `z` if both of its dials are at 0.
+fn coins_and_dials(z: F64, links: Links) -> Scenario {
+  var problem = three_different_coins()
+  values = add_dials(edit problem, 8, [z] + List.filled(99, 0.5))
+  match links {
+    :observed => problem.observed += values
+    :forced => problem.forced += values
+    :loose => {}
+  }
+
+  problem.scenario()
+}
+
+test "a tiny chance isn't a zero for the limit" {
+  expect first_case(coins_and_dials(1e-20, :observed), each(1..=20)) fails ImpossibleValues {}
+}
+
+test "the zeros of loose and forced variables don't count toward the limit" {
+  scenario = coins_and_dials(0.0, each(Links.loose, Links.forced))
+  expect first_case(scenario, each(1..=20)) fails ImpossibleValues {}
+}
+
+test "a start can bring a knot within the limit" {
+  (scenario, seed) = (coins_and_dials(0.0, :observed), each(1..=20))
+  expect first_case(scenario, seed) fails NoCaseFound { attempts: 1_000 }
+
+  start = [("dial 0", "1"), ("dial 1", "1")]
+  expect first_case(scenario, seed, start: start) fails ImpossibleValues {}
 }
 
 // Within README.md's limit, a chain starts if its evidence is possible, and otherwise says that it

@@ -4,6 +4,7 @@ import causes {
   ChainOptions, Network, NoTypicalCase, Sample, Scenario, UnknownName, Variable, forward, gibbs,
   suggest_groups, weighted,
 }
+import ./support/model { Problem }
 import ./support/networks { alarm, many_sensors }
 import ./support/numbers { Numbers }
 import ./support/samples { printed }
@@ -176,6 +177,19 @@ test "ninety cases tie with ten that each weigh nine times as much" {
 test "one case ties with two of half its weight, and loses to three" {
   expect typical_fault([0.2, 0.1], [no, yes, yes]) == "no"
   expect typical_fault([0.2, 0.1], [no, yes, yes, yes]) == "yes"
+}
+
+test "two cases tie when 2,000 sensors cancel out, in either order" {
+  (first, rest) = each(("yes", "no"), ("no", "yes"))
+  var problem = Problem { variables: [yes_no("fault", [], [0.5])] }
+  for n in 0..2_000 {
+    sensor = Variable { ..yes_no("sensor {n}", ["fault"], []), table: [[0.9, 0.1], [0.1, 0.9]] }
+    problem.variables.push(sensor)
+    problem.observed.push((sensor.name, if n < 1_000 { first } else { rest }))
+  }
+
+  var numbers = Numbers { left: [no, yes] }
+  expect weighted(problem.scenario(), 2, () => numbers.next()).typical_case().state("fault") == "no"
 }
 
 test "a lead of a trillionth is a tie, and one of two millionths isn't" {

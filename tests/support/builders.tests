@@ -118,16 +118,26 @@ pub fn add_check(
   problem.observed.push((name, if answer { "yes" } else { "no" }))
 }
 
-// Adds a knot of dials with ten states each. Eight are enough to put the problem beyond README.md's
-// limit. Its evidence is certain, so it adds no dead ends.
-pub fn add_tangle(edit problem: Problem, dial_count: Size = 8) {
-  for a in 0..dial_count {
-    problem.variables.push(uniform("dial {a}", 10))
+// Adds dials with ten states each, and for each two of them a link with these chances. Returns the
+// values that say "yes" for every link.
+pub fn add_dials(edit problem: Problem, count: Size, link_chances: [F64]) -> List<(Text, Text)> {
+  for n in 0..count { problem.variables.push(uniform("dial {n}", 10)) }
+  var links = List<(Text, Text)>()
+  for a in 0..count {
     for b in 0..a {
-      problem.variables.push(yes_no("tie {a} {b}", ["dial {a}", "dial {b}"], List.filled(100, 1.0)))
-      problem.observed.push(("tie {a} {b}", "yes"))
+      problem.variables.push(yes_no("link {a} {b}", ["dial {a}", "dial {b}"], link_chances))
+      links.push(("link {a} {b}", "yes"))
     }
   }
+
+  links
+}
+
+// Adds a knot of dials, of which eight are enough to put the problem beyond README.md's limit. Its
+// evidence is certain, so it adds no dead ends.
+pub fn add_tangle(edit problem: Problem, dial_count: Size = 8) {
+  links = add_dials(edit problem, dial_count, List.filled(100, 1.0))
+  problem.observed += links
 }
 
 // Returns the problem with its variables listed in a random order.
