@@ -170,7 +170,7 @@ fn log_chance_around(scenario: Scenario, is_loose: [Bool], states: [Size], posit
   nodes = scenario.network.nodes
   var total = try nodes[position].log_chance(states, states[position])
   for child in nodes[position].children {
-    if scenario.uses_table(child) and not is_loose[child] {
+    if scenario.leads_to_evidence(is_loose, child) {
       total += try nodes[child].log_chance(states, states[child])
     }
   }

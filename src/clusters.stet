@@ -77,9 +77,9 @@ fn find_rules(scenario: Scenario) -> List<Rule> {
   is_loose = scenario.find_loose()
   var rules = List<Rule>()
   for position, node in nodes {
-    if is_loose[position] or not scenario.uses_table(position) { continue }
+    if not scenario.leads_to_evidence(is_loose, position) { continue }
     if not node.variable.table.any(row => row.any(chance => chance == 0.0)) { continue }
-    members = (node.parents.map(parent => parent.position) + [position]).filter(member => {
+    members = scenario.network.family_of(position).filter(member => {
       scenario.roles[member] is :free and nodes[member].variable.states.size > 1
     })
 

@@ -70,14 +70,14 @@ fn find_members(scenario: Scenario, is_loose: [Bool], names: [Text]) -> List<Siz
   members.into_list()
 }
 
-// Returns the members, and those of their children that are neither forced nor loose.
+// Returns the members, and those of their children that lead to evidence.
 fn find_tables(scenario: Scenario, is_loose: [Bool], members: [Size]) -> List<Size> {
   claim covers(result, scenario, is_loose, members)
 
   var tables = Set.of(members)
   for member in members {
     children = scenario.network.nodes[member].children
-    tables.extend(children.filter(child => scenario.uses_table(child) and not is_loose[child]))
+    tables.extend(children.filter(child => scenario.leads_to_evidence(is_loose, child)))
   }
 
   tables.into_list()

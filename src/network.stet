@@ -218,6 +218,12 @@ internal fn NetworkData.names_of(self, positions: [Size]) -> List<Text> {
   positions.map(position => @nodes[position].variable.name)
 }
 
+// Returns the variables that a table is about: its variable's parents, and then the variable
+// itself.
+internal fn NetworkData.family_of(self, position: Size) -> List<Size> {
+  @nodes[position].parents.map(parent => parent.position) + [position]
+}
+
 internal fn NetworkData.locate(self, variable: Str, state: Str) -> Value fails UnknownName {
   claim if succeeds { @positions.get(variable) == result.position }
   claim if succeeds {

@@ -118,6 +118,12 @@ fn Scenario.fix(edit self, variable: Str, state: Str, is_forced: Bool)
 
 internal fn Scenario.uses_table(self, position: Size) -> Bool { @roles[position] is not :forced(_) }
 
+// Whether a variable is neither forced nor loose, so that it's observed or leads to one that is.
+// Only the tables of these variables have a say in the states of their parents.
+internal fn Scenario.leads_to_evidence(self, is_loose: [Bool], position: Size) -> Bool {
+  @uses_table(position) and not is_loose[position]
+}
+
 // Says of each variable whether it's loose, which means that it's free, and that no observed
 // variable can be reached from it by going from parent to child without entering a forced one.
 internal fn Scenario.find_loose(self) -> List<Bool> {
@@ -130,7 +136,7 @@ internal fn Scenario.find_loose(self) -> List<Bool> {
       is_loose[other] == (role is :free and not @has_tied_child(is_loose, other, position))
     }
 
-    if @uses_table(position) and not is_loose[position] {
+    if @leads_to_evidence(is_loose, position) {
       spec before = is_loose
       for index, parent in node.parents {
         invariant is_loose.size == before.size and every other, was_loose in before {

@@ -168,7 +168,7 @@ fn Candidates.new(scenario: Scenario) -> Candidates {
   }
 
   bookmarks = List.filled_by(is_open.size, position => {
-    members_of(scenario, position).map(member => List.filled(is_open[member].size, Size(0)))
+    scenario.network.family_of(position).map(member => List.filled(is_open[member].size, Size(0)))
   })
 
   Candidates { is_open, bookmarks }
@@ -224,7 +224,7 @@ fn Candidates.settle(edit self, scenario: Scenario, position: Size, chosen: Size
 fn Candidates.suspects(self, scenario: Scenario, position: Size) -> Set<Size> {
   var involved = Set.of([position])
   for reason in reverse @reasons {
-    if involved.has(reason.variable) { involved.extend(members_of(scenario, reason.table)) }
+    if involved.has(reason.variable) { involved.extend(scenario.network.family_of(reason.table)) }
   }
 
   involved.filter(other => other < position)
@@ -243,7 +243,7 @@ fn Candidates.narrow(edit self, scenario: Scenario, positions: [Size]) -> Size? 
     var changed = Set<Size>()
     for position in pending {
       if not scenario.uses_table(position) { continue }
-      members = members_of(scenario, position)
+      members = scenario.network.family_of(position)
       for index, member in members {
         is_supported = @supported_states(nodes[position], members, index)
         if not is_supported.has(true) { return position }
@@ -260,11 +260,6 @@ fn Candidates.narrow(edit self, scenario: Scenario, positions: [Size]) -> Size? 
   }
 
   none
-}
-
-// A table's members are its variable's parents, and then the variable itself.
-fn members_of(scenario: Scenario, position: Size) -> List<Size> {
-  scenario.network.nodes[position].parents.map(parent => parent.position) + [position]
 }
 
 // Returns the states of one member that appear in some positive entry of the node's table whose

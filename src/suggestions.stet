@@ -18,8 +18,8 @@ pub fn suggest_groups(scenario: Scenario) -> List<List<Text>> {
       members.size >= 2 and combinations(network, members) <= 256
     }
 
-    if scenario.uses_table(position) and not is_loose[position] {
-      candidates.extend(candidates_from(network, family_of(scenario, position)))
+    if scenario.leads_to_evidence(is_loose, position) {
+      candidates.extend(candidates_from(network, free_family_of(scenario, position)))
     }
   }
 
@@ -31,11 +31,9 @@ pub fn suggest_groups(scenario: Scenario) -> List<List<Text>> {
   })
 }
 
-// Returns the free ones among a variable and its parents. They're sorted, so that candidates with
-// the same members are equal.
-fn family_of(scenario: Scenario, position: Size) -> List<Size> {
-  parents = scenario.network.nodes[position].parents.map(parent => parent.position)
-  (parents + [position]).filter(member => scenario.roles[member] is :free).sorted()
+// These are sorted, so that candidates with the same members are equal.
+fn free_family_of(scenario: Scenario, position: Size) -> List<Size> {
+  scenario.network.family_of(position).filter(member => scenario.roles[member] is :free).sorted()
 }
 
 fn candidates_from(network: NetworkData, family: [Size]) -> List<List<Size>> {
