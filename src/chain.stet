@@ -4,7 +4,8 @@
 // their neighbor could hold them in place. So they ignore it, and it's drawn afresh by its table.
 
 import ./choice { choose, choose_by_logs }
-import ./group { Group, differ_only_in, find_groups }
+import ./combination { differ_only_in }
+import ./group { Group, find_groups }
 import ./network { Node, changed, only_parents_select_the_row, table_allows }
 import ./sample { Count, Draw, Sample }
 import ./scenario { Role, Scenario }

@@ -2,11 +2,11 @@
 // as a junction tree. Each table with a zero fits in one cluster, and the clusters that have any
 // one variable are connected.
 
-import ./group { count_combinations }
+import ./combination { count_combinations }
 import ./scenario { Scenario }
 
 // README.md's limit on the combinations of states in all of a scenario's knots.
-const max_combinations = 10_000_000
+const max_knot_combinations = 10_000_000
 
 // Every list of members is in the same order, so two clusters number what they share alike.
 pub data Cluster {
@@ -45,7 +45,7 @@ pub fn find_clusters(scenario: Scenario) -> List<Cluster>? {
 
   // A knot's clusters at least double in size, up to the whole knot. Clusters that are about as
   // large as the tables are affordable too, since it cost as much to build those.
-  var room = 2 * (max_combinations + network.nodes.sum(node => node.log_table.size))
+  var room = 2 * (max_knot_combinations + network.nodes.sum(node => node.log_table.size))
   for position in reverse order {
     var members = clusters[count + position].members.sorted_by(member => ranks[member])
     members.dedup()

@@ -57,7 +57,7 @@ test "a knot's clusters stay inside it, and have at most twice its combinations"
     positions = knot.map(n => scenario.network.position_of("{n}"))
     inside = unplaced.filter(cluster => cluster.members.all(member => positions.has(member)))
     unplaced.retain(cluster => not inside.has(cluster))
-    combinations = count_combinations(scenario.network.value, positions, max_combinations)
+    combinations = count_combinations(scenario.network.value, positions, max_knot_combinations)
     expect inside.sum(cluster => cluster.size) <= 2 * try combinations
   }
 

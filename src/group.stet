@@ -2,10 +2,13 @@
 // several of them without passing through the unlikely or impossible ones between.
 
 import ./choice { BadRandomNumber, choose_by_logs }
-import ./network { NetworkData, UnknownName, changed, table_allows }
+import ./combination {
+  assign, assigned, assigning_overwrites, combinations, count_combinations, differ_only_in,
+}
+import ./network { NetworkData, UnknownName, table_allows }
 import ./scenario { Scenario }
 
-const max_combinations = 65_536
+const max_group_combinations = 65_536
 
 pub data Group {
   members: List<Size>,
@@ -19,7 +22,7 @@ pub data GroupTooLarge { members: List<Text> }
 
 pub GroupTooLarge is Shown {
   fn text(self) -> Text {
-    limit = max_combinations.with_commas()
+    limit = max_group_combinations.with_commas()
     "this group has over {limit} combinations of states: {@members.join(", ")}"
   }
 }
@@ -37,7 +40,7 @@ pub fn find_groups(scenario: Scenario, is_loose: [Bool], named: [List<Text>]) ->
   for names in named {
     members = find_members(scenario, is_loose, names)
     if members.size < 2 { continue }
-    combination_count = count_combinations(scenario.network.value, members, max_combinations)
+    combination_count = count_combinations(scenario.network.value, members, max_group_combinations)
       else fail GroupTooLarge { members: scenario.network.names_of(members) }
     tables = find_tables(scenario, is_loose, members)
     groups.push(Group { members, combination_count, tables })
@@ -83,25 +86,6 @@ fn find_tables(scenario: Scenario, is_loose: [Bool], members: [Size]) -> List<Si
   tables.into_list()
 }
 
-// Returns the number of combinations of some variables' states, or none if it's over the limit.
-pub fn count_combinations(network: NetworkData, positions: [Size], limit: Size) -> Size? {
-  claim if result is some(found) { found == combinations(network, positions) }
-  claim if limit >= 1 {
-    (result is none) == (combinations(network, positions) > limit)
-  }
-
-  var count = 1
-  for index, position in positions {
-    invariant count == combinations(network, positions[..index])
-
-    proof more_variables_have_more_combinations(network, positions, index + 1)
-    count *= network.nodes[position].variable.states.size
-    if count > limit { return none }
-  }
-
-  count
-}
-
 // Gives all the members their states at once, by their joint chances given the other variables.
 // `weights` is only working space.
 pub fn Group.redraw(
@@ -137,21 +121,6 @@ pub fn Group.redraw(
   assign(network, @members, edit states, chosen)
 }
 
-// Combinations are numbered as a table's rows are, with the last member changing fastest.
-pub fn assign(network: NetworkData, members: [Size], edit states: [Size], combination: Size) {
-  claim states == assigned(network, members, old states, combination)
-
-  var rest = combination
-  for index, member in reverse members {
-    invariant assigned(network, members[..index], states, rest)
-      == assigned(network, members, old states, combination)
-
-    state_count = network.nodes[member].variable.states.size
-    states[member] = rest % state_count
-    rest /= state_count
-  }
-}
-
 // Returns the logarithm of the part of a case's chance that depends on the members, or none if
 // that's zero.
 fn Group.log_chance(self, network: NetworkData, states: [Size]) -> F64? {
@@ -178,26 +147,6 @@ pub spec fn positions_of(network: NetworkData, names: [Text]) -> [Size] {
   names.map(name => network.positions.get(name) else 0)
 }
 
-pub spec fn combinations(network: NetworkData, positions: [Size]) -> Int {
-  claim result >= 1
-
-  last = positions.last() else return 1
-  combinations(network, positions[..positions.size - 1]) * network.state_count(last)
-}
-
-proof fn more_variables_have_more_combinations(
-  network: NetworkData,
-  positions: [Size],
-  count: Int,
-) {
-  require 0 <= count <= positions.size
-  claim combinations(network, positions[..count]) <= combinations(network, positions)
-
-  if count < positions.size {
-    more_variables_have_more_combinations(network, positions[..positions.size - 1], count)
-  }
-}
-
 // Whether the members are free, and no table that has a say in their states is left out.
 pub spec fn Group.suits(self, scenario: Scenario, is_loose: [Bool]) -> Bool {
   covers(@tables, scenario, is_loose, @members)
@@ -217,56 +166,4 @@ spec fn covers(tables: [Size], scenario: Scenario, is_loose: [Bool], members: [S
 
 pub spec fn Group.allows(self, network: NetworkData, states: [Size]) -> Bool {
   every position in @tables { table_allows(network.nodes, states, position) }
-}
-
-pub spec fn differ_only_in(members: [Size], a: [Size], b: [Size]) -> Bool {
-  a.size == b.size and every position, state in a {
-    b[position] == state or any member in members { member == position }
-  }
-}
-
-// A case in which the members have been given one of their combinations.
-spec fn assigned(
-  network: NetworkData,
-  members: [Size],
-  states: [Size],
-  combination: Size,
-) -> [Size] {
-  claim differ_only_in(members, states, result)
-  decreases members.size
-
-  last = members.last() else return states
-  state_count = network.state_count(last)
-  earlier = members[..members.size - 1]
-  assigned(
-    network,
-    earlier,
-    changed(states, last, combination % state_count),
-    combination / state_count,
-  )
-}
-
-// It makes no difference which combinations were tried before.
-proof fn assigning_overwrites(
-  network: NetworkData,
-  members: [Size],
-  a: [Size],
-  b: [Size],
-  combination: Size,
-) {
-  require differ_only_in(members, a, b)
-  claim assigned(network, members, a, combination) == assigned(network, members, b, combination)
-  decreases members.size
-
-  if members.last() is some(last) {
-    state_count = network.state_count(last)
-    state = combination % state_count
-    assigning_overwrites(
-      network,
-      members[..members.size - 1],
-      changed(a, last, state),
-      changed(b, last, state),
-      combination / state_count,
-    )
-  }
 }

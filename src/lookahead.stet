@@ -6,7 +6,7 @@
 
 import ./choice { choose }
 import ./clusters { Cluster, Rule }
-import ./group { assign }
+import ./combination { assign }
 import ./network { NetworkData }
 import ./scenario { Scenario, can_extend }
 

@@ -1,11 +1,12 @@
 // Suggests groups for a chain. Variables hold each other in place through a table that they share,
 // so each table's free variables are redrawn together, or in pairs if that would cost too much.
 
-import ./group { combinations, count_combinations, fits, positions_of }
+import ./combination { combinations, count_combinations }
+import ./group { fits, positions_of }
 import ./network { NetworkData }
 import ./scenario { Scenario }
 
-const max_combinations = 256
+const max_suggested_combinations = 256
 
 pub fn suggest_groups(scenario: Scenario) -> List<List<Text>> {
   claim every names in result { names.size >= 2 and fits(scenario, names, 256) }
@@ -53,7 +54,7 @@ fn candidates_from(network: NetworkData, family: [Size]) -> List<List<Size>> {
 }
 
 fn is_small(network: NetworkData, members: [Size]) -> Bool {
-  count_combinations(network, members, max_combinations) is not none
+  count_combinations(network, members, max_suggested_combinations) is not none
 }
 
 // Drops each candidate that lies wholly inside a larger one.
