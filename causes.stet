@@ -8,6 +8,7 @@ pub module
 
 import ./src/chain
 import ./src/choice
+import ./src/drawing
 import ./src/group
 import ./src/network
 import ./src/sample
@@ -25,7 +26,7 @@ pub type Case = sample.Case
 pub type Estimate = sample.Estimate
 pub type ChainOptions = chain.ChainOptions
 pub type TrapWarning = chain.TrapWarning
-pub type Count = sample.Count
+pub type Count = drawing.Count
 pub type Tolerance = variable.Tolerance
 
 pub type InvalidVariable = variable.InvalidVariable
@@ -34,7 +35,7 @@ pub type UnknownName = network.UnknownName
 pub type Conflict = scenario.Conflict
 pub type BadRandomNumber = choice.BadRandomNumber
 pub type ImpossibleValues = start.ImpossibleValues
-pub type NoCaseFound = sample.NoCaseFound
+pub type NoCaseFound = drawing.NoCaseFound
 pub type GroupTooLarge = group.GroupTooLarge
 pub type NoTypicalCase = sample.NoTypicalCase
 

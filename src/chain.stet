@@ -5,9 +5,10 @@
 
 import ./choice { choose, choose_by_logs }
 import ./combination { differ_only_in }
+import ./drawing { Count }
 import ./group { Group, find_groups }
 import ./network { Node, changed, only_parents_select_the_row, table_allows }
-import ./sample { Count, Draw, Sample }
+import ./sample { Draw, Sample }
 import ./scenario { Role, Scenario }
 import ./start
 

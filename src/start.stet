@@ -8,9 +8,9 @@
 
 import ./choice { choose }
 import ./clusters { find_clusters }
+import ./drawing { Count, NoCaseFound }
 import ./lookahead
 import ./network { Node }
-import ./sample { Count, NoCaseFound }
 import ./scenario { Scenario, can_extend }
 
 // The zeros in the tables rule out every case that has the given values.

@@ -1,7 +1,8 @@
 // Draws whole cases, each variable after its parents.
 
 import ./choice { choose }
-import ./sample { Count, Draw, NoCaseFound, Sample }
+import ./drawing { Count, NoCaseFound }
+import ./sample { Draw, Sample }
 import ./scenario { Scenario, can_extend, extending_keeps_evidence }
 
 pub fn forward<E>(scenario: Scenario, attempts: Count, random: fn() -> F64 fails E) -> Sample {
@@ -65,6 +66,9 @@ pub fn weighted<E>(scenario: Scenario, attempts: Count, random: fn() -> F64 fail
   }
 
   if draws.is_empty() { fail NoCaseFound { attempts } }
+
+  // With no evidence, these are just the cases that `forward` would draw. No heavier case can have
+  // been missed, so even an event that never changed is worth all of them.
   has_evidence = scenario.roles.any(role => role is :observed(_))
   Sample(scenario, draws, if has_evidence { :weighted } else { :plain })
 }
