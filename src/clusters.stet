@@ -3,99 +3,129 @@
 // one variable are connected.
 
 import ./combination { count_combinations }
+import ./network { NetworkData }
 import ./scenario { Scenario }
 
 // README.md's limit on the combinations of states in all of a scenario's knots.
 const max_knot_combinations = 10_000_000
+
+// `root`, `alone` and `headed` hold indexes into `clusters`, as a cluster's `parent` does.
+pub data ClusterTree {
+  clusters: List<Cluster> = [],
+  // This has no members, and so one combination, which stands for the scenario as a whole.
+  root: Size = 0,
+  // For each variable, the cluster that has it alone.
+  alone: List<Size> = [],
+  // For each variable, the cluster in which it's the last member. That's the parent of the above.
+  headed: List<Size> = [],
+}
 
 // Every list of members is in the same order, so two clusters number what they share alike.
 pub data Cluster {
   members: List<Size>,
   size: Size,  // The number of combinations of the members' states.
   parent: Size? = none,
-  rules: List<Rule> = [],
+  zero_tables: List<ZeroTable> = [],
 }
 
-// A table that can rule out a case, and those of its variables whose states aren't settled.
-pub data Rule { position: Size, members: List<Size> }
+// The position of a table that has a zero, and those of its variables whose states aren't settled.
+pub data ZeroTable { position: Size, members: List<Size> }
 
 // Returns none if the clusters would be too large, which never happens within README.md's limit.
-// Each variable is alone in the cluster at its own position, and the last cluster is the root.
-pub fn find_clusters(scenario: Scenario) -> List<Cluster>? {
+pub fn find_clusters(scenario: Scenario) -> ClusterTree? {
   network = scenario.network.value
-  count = network.nodes.size
-  rules = find_rules(scenario)
-  order = visiting_order(count, rules)
-  var ranks = List.filled(count, 0)
+  zero_tables = find_zero_tables(scenario)
+  order = visiting_order(network.nodes.size, zero_tables)
+  var ranks = List.filled(order.size, 0)
   for rank, position in order { ranks[position] = rank }
 
-  // Each variable also heads a cluster, which gains earlier variables as the later ones are done.
-  alone = List.filled_by(count, position => Cluster {
-    members: [position],
-    size: network.nodes[position].variable.states.size,
-    parent: count + position,
-  })
-
-  var clusters = alone + alone + [Cluster { members: [], size: 1 }]
-  for rule in rules {
-    members = rule.members.sorted_by(member => ranks[member])
-    home = make_room_for(edit clusters, members)
-    clusters[home].rules.push(Rule { ..rule, members })
+  var tree = ClusterTree(network)
+  for zero_table in zero_tables {
+    members = zero_table.members.sorted_by(member => ranks[member])
+    home = tree.gather(members)
+    tree.clusters[home].zero_tables.push(ZeroTable { ..zero_table, members })
   }
 
   // A knot's clusters at least double in size, up to the whole knot. Clusters that are about as
   // large as the tables are affordable too, since it cost as much to build those.
-  var room = 2 * (max_knot_combinations + network.nodes.sum(node => node.log_table.size))
+  table_entries = network.nodes.sum(node => node.log_table.size)
+  var combinations_left = 2 * (max_knot_combinations + table_entries)
+
+  // A cluster only gains members from those of later variables, so it's complete once it's reached.
   for position in reverse order {
-    var members = clusters[count + position].members.sorted_by(member => ranks[member])
+    index = tree.headed[position]
+    var members = tree.clusters[index].members.sorted_by(member => ranks[member])
     members.dedup()
-    size = try count_combinations(network, members, room)
-    room -= size
-    parent = make_room_for(edit clusters, members[..members.size - 1])
-    edit headed = clusters[count + position]
-    (headed.members, headed.size, headed.parent) = (members, size, parent)
+    size = try count_combinations(network, members, combinations_left)
+    combinations_left -= size
+
+    // Its parent has all of its members except the head.
+    parent = tree.gather(members[..members.size - 1])
+    edit cluster = tree.clusters[index]
+    (cluster.members, cluster.size, cluster.parent) = (members, size, parent)
   }
 
-  clusters
+  tree
+}
+
+// Returns the tree in which nothing ties any two variables together yet.
+fn ClusterTree.new(network: NetworkData) -> ClusterTree {
+  var tree = ClusterTree {}
+  tree.root = tree.add(Cluster { members: [], size: 1 })
+  for position, node in network.nodes {
+    size = node.variable.states.size
+    headed = tree.add(Cluster { members: [position], size, parent: tree.root })
+    alone = tree.add(Cluster { members: [position], size, parent: headed })
+    tree.headed.push(headed)
+    tree.alone.push(alone)
+  }
+
+  tree
+}
+
+fn ClusterTree.add(edit self, take cluster: Cluster) -> Size {
+  index = @clusters.size
+  @clusters.push(cluster)
+  index
 }
 
 // Returns a cluster that has all of these variables, and adds them to it if need be.
-fn make_room_for(edit clusters: [Cluster], members: [Size]) -> Size {
-  last = members.last() else return clusters.size - 1
+fn ClusterTree.gather(edit self, members: [Size]) -> Size {
+  last = members.last() else return @root
 
   // Thousands of knots can share a variable, and would each slow down a large cluster.
-  if members.size == 1 { return last }
+  if members.size == 1 { return @alone[last] }
 
-  headed = clusters.size / 2 + last
-  clusters[headed].members.extend(members)
+  headed = @headed[last]
+  @clusters[headed].members.extend(members)
   headed
 }
 
 // A loose variable's table is left out, since each of its rows allows some state.
-fn find_rules(scenario: Scenario) -> List<Rule> {
-  nodes = scenario.network.nodes
+fn find_zero_tables(scenario: Scenario) -> List<ZeroTable> {
+  network = scenario.network.value
   is_loose = scenario.find_loose()
-  var rules = List<Rule>()
-  for position, node in nodes {
+  var zero_tables = List<ZeroTable>()
+  for position, node in network.nodes {
     if not scenario.leads_to_evidence(is_loose, position) { continue }
     if not node.variable.table.any(row => row.any(chance => chance == 0.0)) { continue }
-    members = scenario.network.family_of(position).filter(member => {
-      scenario.roles[member] is :free and nodes[member].variable.states.size > 1
+    members = network.family_of(position).filter(member => {
+      scenario.roles[member] is :free and network.nodes[member].variable.states.size > 1
     })
 
-    rules.push(Rule { position, members })
+    zero_tables.push(ZeroTable { position, members })
   }
 
-  rules
+  zero_tables
 }
 
-// Visits the variable that shares rules with the most of those already visited, which is known as
-// maximum cardinality search. That keeps the visited ones connected, so each cluster lies inside
-// one knot, however the variables were listed. It's often far smaller than its knot.
-fn visiting_order(count: Size, rules: [Rule]) -> List<Size> {
+// Visits the variable that shares these tables with the most of those already visited, which is
+// known as maximum cardinality search. That keeps the visited ones connected, so each cluster lies
+// inside one knot, however the variables were listed. It's often far smaller than its knot.
+fn visiting_order(count: Size, zero_tables: [ZeroTable]) -> List<Size> {
   var links = List.filled(count, Set<Size>())
-  for rule in rules {
-    for member in rule.members { links[member].extend(rule.members) }
+  for zero_table in zero_tables {
+    for member in zero_table.members { links[member].extend(zero_table.members) }
   }
 
   // The variables that have reached each score. Of those that tie, taking the latest finishes one

@@ -50,9 +50,8 @@ test "a knot's clusters stay inside it, and have at most twice its combinations"
 
   rng.shuffle(edit problem.variables)
   scenario = problem.scenario()
-  var unplaced = (find_clusters(scenario) else panic("it's within the limit")).filter(
-    cluster => cluster.members.size > 1
-  )
+  tree = find_clusters(scenario) else panic("it's within the limit")
+  var unplaced = tree.clusters.filter(cluster => cluster.members.size > 1)
   for knot in knots {
     positions = knot.map(n => scenario.network.position_of("{n}"))
     inside = unplaced.filter(cluster => cluster.members.all(member => positions.has(member)))

@@ -5,23 +5,19 @@
 // part of some possible case. Nothing is ever reopened, so the work is in step with their sizes.
 
 import ./choice { choose }
-import ./clusters { Cluster, Rule }
+import ./clusters { Cluster, ClusterTree, ZeroTable }
 import ./combination { assign }
 import ./network { NetworkData }
 import ./scenario { Scenario, can_extend }
 
 // Draws each variable by its table, from the states that a possible case can still have. Returns
 // none if no case is possible.
-pub fn draw<E>(
-  scenario: Scenario,
-  clusters: [Cluster],
-  random: fn() -> F64 fails E,
-) -> List<Size>? {
+pub fn draw<E>(scenario: Scenario, tree: ClusterTree, random: fn() -> F64 fails E) -> List<Size>? {
   claim if succeeds and result is some(found) { scenario.allows(found) }
 
-  var lookahead = Lookahead(scenario.network.value, clusters)
-  lookahead.apply_rules(scenario, clusters)
-  if not lookahead.is_open[clusters.size - 1][0] { return none }
+  var lookahead = Lookahead(scenario.network.value, tree.clusters)
+  lookahead.strike_zeros(scenario, tree.clusters)
+  if not lookahead.is_open[tree.root].has(true) { return none }
 
   var states = List<Size>()
   for position, node in scenario.network.nodes {
@@ -29,7 +25,7 @@ pub fn draw<E>(
       :forced(forced) => forced
       :observed(observed) if node.chances(states)[observed] > 0.0 => observed
       :observed(_) => panic("parents that rule out an observed value were struck out")
-      :free => lookahead.settle(position, node.chances(states), random())
+      :free => lookahead.settle(tree.alone[position], node.chances(states), random())
     }
 
     proof can_extend(scenario, states, state)
@@ -43,17 +39,16 @@ pub fn draw<E>(
 pub const steps_per_variable = 200
 
 // Says about how many steps `draw` takes, each of which looks at one combination.
-pub fn step_count(scenario: Scenario, clusters: [Cluster]) -> Int {
-  scenario.network.nodes.size * steps_per_variable + clusters.sum(cluster => {
-    parent_size = if cluster.parent is some(parent) { clusters[parent].size } else { 0 }
-    cluster.size * (1 + cluster.rules.size) + parent_size
+pub fn step_count(scenario: Scenario, tree: ClusterTree) -> Int {
+  scenario.network.nodes.size * steps_per_variable + tree.clusters.sum(cluster => {
+    parent_size = if cluster.parent is some(parent) { tree.clusters[parent].size } else { 0 }
+    cluster.size * (1 + cluster.zero_tables.size) + parent_size
   })
 }
 
 type Lookahead {
   // For each combination of each cluster, whether it hasn't been struck out.
   is_open: List<List<Bool>>,
-  // These come in pairs, for a cluster and then its parent.
   borders: List<Border> = [],
   // The indexes of each cluster's borders.
   borders_of: List<List<Size>>,
@@ -62,8 +57,9 @@ type Lookahead {
 }
 
 // One cluster's side of what it shares with a neighbor. For each combination of the shared members,
-// `open_counts` says how many of the cluster's open combinations have it.
-data Border { cluster: Size, split: Split, open_counts: List<Int> }
+// `open_counts` says how many of the cluster's open combinations have it. `opposite` is the index
+// of the neighbor's side.
+data Border { cluster: Size, opposite: Size, split: Split, open_counts: List<Int> }
 
 fn Lookahead.new(network: NetworkData, clusters: [Cluster]) -> Lookahead {
   var lookahead = Lookahead {
@@ -73,28 +69,32 @@ fn Lookahead.new(network: NetworkData, clusters: [Cluster]) -> Lookahead {
 
   for child, cluster in clusters {
     parent = cluster.parent else continue
-    for (own, neighbor) in [(child, parent), (parent, child)] {
+
+    // The two sides are added in this order.
+    (child_side, parent_side) = (lookahead.borders.size, lookahead.borders.size + 1)
+    for (own, neighbor, opposite) in [(child, parent, parent_side), (parent, child, child_side)] {
       split = Split(network, clusters[own].members, clusters[neighbor].members)
       open_counts = List.filled(split.shared.size, Int(split.others.size))
       lookahead.borders_of[own].push(lookahead.borders.size)
-      lookahead.borders.push(Border { cluster: own, split, open_counts })
+      lookahead.borders.push(Border { cluster: own, opposite, split, open_counts })
     }
   }
 
   lookahead
 }
 
-fn Lookahead.apply_rules(edit self, scenario: Scenario, clusters: [Cluster]) {
+// Strikes out the combinations that the tables rule out, and all that follows from that.
+fn Lookahead.strike_zeros(edit self, scenario: Scenario, clusters: [Cluster]) {
   network = scenario.network.value
 
-  // A free variable that isn't among a rule's members has only the one state.
+  // A free variable that isn't among a table's members has only the one state.
   var states = scenario.roles.map(role => match role {
     :free => Size(0)
     :observed(given) | :forced(given) => given
   })
 
   for index, cluster in clusters {
-    for Rule { position, members } in cluster.rules {
+    for ZeroTable { position, members } in cluster.zero_tables {
       split = Split(network, cluster.members, members)
       for combination in 0..split.shared.size {
         assign(network, members, edit states, combination)
@@ -106,19 +106,17 @@ fn Lookahead.apply_rules(edit self, scenario: Scenario, clusters: [Cluster]) {
   }
 }
 
-// Draws one of a variable's open states, and strikes out the others.
-fn Lookahead.settle(edit self, position: Size, chances: [F64], number: F64) -> Size {
+// Draws one of a variable's open states, and strikes out the others. `alone` is the cluster that
+// has only that variable, whose combinations are its states.
+fn Lookahead.settle(edit self, alone: Size, chances: [F64], number: F64) -> Size {
   claim if succeeds { result < chances.size and chances[result] > 0.0 }
 
-  weights = List.filled_by(chances.size, state => if @is_open[position][state] {
-    chances[state]
-  } else {
-    0.0
-  })
+  weights =
+    List.filled_by(chances.size, state => if @is_open[alone][state] { chances[state] } else { 0.0 })
 
   chosen = choose(weights, number)
   for state in 0..chances.size {
-    if state != chosen { @strike(position, state) }
+    if state != chosen { @strike(alone, state) }
   }
 
   @spread()
@@ -130,7 +128,7 @@ fn Lookahead.strike(edit self, cluster: Size, combination: Size) {
   for index in @borders_of[cluster] {
     shared = @borders[index].split.shared.combination_in(combination)
     @borders[index].open_counts[shared] -= 1
-    opposite = index ^ 1
+    opposite = @borders[index].opposite
     if @borders[index].open_counts[shared] == 0 and @borders[opposite].open_counts[shared] > 0 {
       @pending.push((opposite, shared))
     }
@@ -146,7 +144,7 @@ fn Lookahead.spread(edit self) {
   }
 }
 
-// A cluster's members, as those that it shares with a neighbor or a rule and the others.
+// A cluster's members, as those that it shares with a neighbor or a table and the others.
 // Combinations are numbered as a table's rows are, with the last member changing fastest.
 data Split { shared: Part, others: Part }
 
