@@ -35,12 +35,17 @@ pub fn draw<E>(scenario: Scenario, tree: ClusterTree, random: fn() -> F64 fails 
   states
 }
 
-// Setting up takes about as long as this many steps for each variable.
-pub const steps_per_variable = 200
+// Building the clusters and their borders takes about as long as this many steps for each variable.
+const setup_steps_per_variable = 200
+
+// Returns the part of `step_count` that's known without building the clusters.
+pub fn setup_steps(scenario: Scenario) -> Int {
+  scenario.network.nodes.size * setup_steps_per_variable
+}
 
 // Says about how many steps `draw` takes, each of which looks at one combination.
 pub fn step_count(scenario: Scenario, tree: ClusterTree) -> Int {
-  scenario.network.nodes.size * steps_per_variable + tree.clusters.sum(cluster => {
+  setup_steps(scenario) + tree.clusters.sum(cluster => {
     parent_size = if cluster.parent is some(parent) { tree.clusters[parent].size } else { 0 }
     cluster.size * (1 + cluster.zero_tables.size) + parent_size
   })

@@ -82,8 +82,8 @@ test "evidence is followed back through several tables to show that it's impossi
 
 // Searches as a chain does where looking ahead isn't affordable.
 fn only_search<E>(scenario: Scenario, attempts: Count, random: fn() -> F64 fails E) -> List<Size>? {
-  var budget = Budget { allowed: unlimited }
-  search(scenario, attempts, edit budget, random)
+  candidates = find_candidates(scenario) else fail ImpossibleValues {}
+  search(scenario, candidates, attempts, _ => false, random)
 }
 
 test "after a dead end, the choices that led to it give rare states an even chance" {
