@@ -87,7 +87,8 @@ fn Candidates.narrow(edit self, scenario: Scenario, positions: [Size], edit step
       if not scenario.uses_table(position) { continue }
       members = scenario.network.family_of(position)
       for index, member in members {
-        is_supported = @supported_states(nodes[position], members, index, edit steps)
+        (is_supported, entries_read) = @supported_states(nodes[position], members, index)
+        steps += entries_read
         if not is_supported.has(true) { return position }
         if is_supported != @is_open[member] {
           @keep_only(member, is_supported)
@@ -105,29 +106,29 @@ fn Candidates.narrow(edit self, scenario: Scenario, positions: [Size], edit step
 }
 
 // Returns the states of one member that appear in some positive entry of the node's table whose
-// states are all open. Such an entry is the state's support.
+// states are all open. Such an entry is the state's support. Also returns how many it read.
 fn Candidates.supported_states(
   edit self,
   node: Node,
   members: [Size],
   index: Size,
-  edit steps: Int,
-) -> List<Bool> {
+) -> (List<Bool>, Int) {
   position = members[members.size - 1]
   var stride = 1
   for later in members[index + 1..] { stride *= @is_open[later].size }
 
-  var is_supported = copy @is_open[members[index]]
+  var is_supported = copy @is_open[members[index]], entries_read = 0
   for state in 0..is_supported.size {
     if not is_supported[state] { continue }
     entries = Entries { state, state_count: is_supported.size, stride }
-    match @find_support(node, members, entries, @bookmarks[position][index][state], edit steps) {
+    bookmark = @bookmarks[position][index][state]
+    match @find_support(node, members, entries, bookmark, edit entries_read) {
       some(found) => @bookmarks[position][index][state] = found
       none => is_supported[state] = false
     }
   }
 
-  is_supported
+  (is_supported, entries_read)
 }
 
 // The entries of a table in which one member has `state`. A table's entries are numbered row by
@@ -148,12 +149,12 @@ fn Candidates.find_support(
   members: [Size],
   entries: Entries,
   bookmark: Size,
-  edit steps: Int,
+  edit entries_read: Int,
 ) -> Size? {
   count = node.log_table.size / entries.state_count
   var nth = bookmark
   for _ in 0..count {
-    steps += 1
+    entries_read += 1
     entry = entries.number(nth)
     if node.log_table[entry].is_finite() and @are_open(members, entry) { return nth }
     nth = if nth + 1 < count { nth + 1 } else { 0 }

@@ -16,7 +16,7 @@ pub data ClusterTree {
   root: Size = 0,
   // For each variable, the cluster that has it alone.
   alone: List<Size> = [],
-  // For each variable, the cluster in which it's the last member. That's the parent of the above.
+  // For each variable, the parent of that cluster, in which it's the last member.
   headed: List<Size> = [],
 }
 
@@ -72,12 +72,20 @@ pub fn find_clusters(scenario: Scenario) -> ClusterTree? {
 fn ClusterTree.new(network: NetworkData) -> ClusterTree {
   var tree = ClusterTree {}
   tree.root = tree.add(Cluster { members: [], size: 1 })
-  for position, node in network.nodes {
-    size = node.variable.states.size
-    headed = tree.add(Cluster { members: [position], size, parent: tree.root })
-    alone = tree.add(Cluster { members: [position], size, parent: headed })
-    tree.headed.push(headed)
-    tree.alone.push(alone)
+  lone = List.filled_by(network.nodes.size, position => Cluster {
+    members: [position],
+    size: network.nodes[position].variable.states.size,
+  })
+
+  // Looking ahead in a large network was slower when the two kinds were added in turn.
+  for cluster in lone {
+    index = tree.add(Cluster { ..cluster, parent: tree.root })
+    tree.headed.push(index)
+  }
+
+  for position, cluster in lone {
+    index = tree.add(Cluster { ..cluster, parent: tree.headed[position] })
+    tree.alone.push(index)
   }
 
   tree
