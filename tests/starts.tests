@@ -72,6 +72,26 @@ test "three coins that all have to differ are impossible, but beyond the limit a
   expect gibbs(problem.scenario(), 1, () => 0.6, few) fails NoCaseFound { attempts: 20 }
 }
 
+// Returns how many random numbers a chain uses before it refuses those coins, beside some dials.
+fn numbers_before_refusal(dial_count: Size) -> Int {
+  var problem = three_different_coins(), used = 0
+  add_tangle(edit problem, dial_count)
+  expect gibbs(problem.scenario(), 1, () => {
+    used += 1
+    0.6
+  }) fails ImpossibleValues {}
+
+  used
+}
+
+// The larger the knots, the longer the search goes on before it looks ahead. If these change, so do
+// the cases that a user gets from the same random numbers.
+test numbers_before_refusal {
+  0 => 7
+  3 => 21
+  5 => 1_217
+}
+
 type Links = observed | forced | loose
 
 // Adds eight dials to those coins. A link has the chance `z` if both of its dials are at 0.
