@@ -7,16 +7,15 @@ package=$PWD
 folder=$(mktemp -d)
 trap 'rm -rf "$folder"' EXIT
 
+readme_block() {
+  awk -v kind="$1" '/^```/ { is_wanted = ($0 == "```" kind); next } is_wanted' "$package/README.md"
+}
+
 stet new "$folder/importer" tool empty
 cd "$folder/importer"
 stet add "$package" local/causes
-awk '/^```/ { is_code = ($0 == "```stet"); next } is_code' "$package/README.md" > src/main.stet
+readme_block stet > src/main.stet
 
 stet prove --thorough
 stet run src/main.stet > "$folder/printed"
-diff - "$folder/printed" <<END
-0.66, worth 21819 samples
-fan=broken, alarm=ringing
-0.10
-fan=fine, alarm=ringing
-END
+readme_block text | diff - "$folder/printed"
